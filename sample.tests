@@ -1,0 +1,48 @@
+// With so few hashes and sources, generated streams often repeat one.
+type SmallHash = u64 where it < 12
+type SmallCapacity = Int where 1 <= it <= 8
+type FewVisits = Int where 1 <= it <= 5
+type Site = news | sport | food
+data Event { hash: SmallHash, site: Site, visits: FewVisits }
+
+fn sample_of(capacity: Capacity, events: [Event]) -> Sample {
+  var sample = Sample(capacity)
+  for event in events { sample.add(event.hash, event.site.name, event.visits) }
+  sample
+}
+
+// The model counts everything, and only then keeps the smallest hashes.
+fn expect_model(sample: Sample, events: [Event]) {
+  hashes = Set.of(events.map(event => u64(event.hash))).keys().sorted()
+  expect sample.cutoff == (hashes.get(sample.capacity) else (1 << 63))
+  expect sample.keys.keys() == hashes.first_items(sample.capacity)
+
+  for (hash, counts) in sample.keys.pairs() {
+    var expected = Map<Text, Int>()
+    for event in events {
+      if event.hash == hash { expected.get_or_insert(event.site.name, 0) += event.visits }
+    }
+
+    expect counts == expected
+  }
+}
+
+test "it holds the smallest hashes, with exact counts" (
+  capacity: SmallCapacity,
+  events: List<Event>,
+) {
+  expect_model(sample_of(capacity, events), events)
+}
+
+test "a discarded hash doesn't return" {
+  var sample = Sample(2)
+  for hash in [30, 10, 20, 30, 30] { sample.add(u64(hash), "news", 1) }
+  expect sample.cutoff == 30 and sample.keys.keys() == [10, 20]
+}
+
+test "the least and the greatest hash can both be kept" {
+  var sample = Sample(2)
+  sample.add(hash_space - 1, "news", 1)
+  sample.add(0, "news", 1)
+  expect sample.cutoff == hash_space and sample.keys.size == 2
+}
