@@ -31,6 +31,26 @@ pub fn Sample.add(edit self, hash: Hash, source: Str, visits: Visits) {
   trim(edit @keys, edit @cutoff, @capacity)
 }
 
+// A smaller sample can't be merged in, since it may have discarded keys that belong in this one.
+pub fn Sample.merge(edit self, other: Sample) {
+  require other.capacity >= @capacity
+
+  // Above the lower of the two cutoffs, one side's counts are unknown.
+  @cutoff = min(@cutoff, other.cutoff)
+  _ = @keys.split_off(@cutoff)
+
+  for entry in other.keys.iter() {
+    if entry.key >= @cutoff { break }
+    add_counts(edit @keys.get_or_insert(entry.key, Map()), entry.value)
+  }
+
+  trim(edit @keys, edit @cutoff, @capacity)
+}
+
+pub fn add_counts(edit counts: Counts, more: Counts) {
+  for source, visits in more { counts.get_or_insert(source, 0) += visits }
+}
+
 // Discards the largest hashes until the rest fit, and lowers the cutoff to shut them out.
 fn trim(edit keys: SortedMap<u64, Counts>, edit cutoff: Cutoff, capacity: Capacity) {
   while keys.size > capacity {

@@ -46,3 +46,35 @@ test "the least and the greatest hash can both be kept" {
   sample.add(0, "news", 1)
   expect sample.cutoff == hash_space and sample.keys.size == 2
 }
+
+test "merging gives the sample of all the streams together" (
+  capacity: SmallCapacity,
+  streams: List<(List<Event>, Bool)>,
+) {
+  var merged = Sample(capacity), all_events = List<Event>()
+  for (events, is_larger) in streams {
+    merged.merge(sample_of(if is_larger { capacity + 2 } else { capacity }, events))
+    all_events.extend(events)
+    expect_model(merged, all_events)
+  }
+}
+
+test "reading can go on after a merge" (
+  capacity: SmallCapacity,
+  first: List<Event>,
+  second: List<Event>,
+  later: List<Event>,
+) {
+  var sample = sample_of(capacity, first)
+  sample.merge(sample_of(capacity, second))
+  for event in later { sample.add(event.hash, event.site.name, event.visits) }
+  expect_model(sample, first + second + later)
+}
+
+test "a key that one side discarded isn't kept with only the other's counts" {
+  var full = Sample(2), sparse = Sample(2)
+  for hash in [1, 2, 3] { full.add(u64(hash), "news", 1) }
+  sparse.add(3, "sport", 1)
+  sparse.merge(full)
+  expect sparse.cutoff == 3 and sparse.keys.keys() == [1, 2]
+}
