@@ -1,0 +1,86 @@
+const seed = 2027
+
+type Reader = Int where 0 <= it < 16
+type SmallCapacity = Int where 1 <= it <= 12
+type FewVisits = Int where 1 <= it <= 5
+type Site = news | sport | food
+data Event { reader: Reader, site: Site, visits: FewVisits }
+
+fn summary_of(capacity: Capacity, events: [Event]) -> Summary {
+  var summary = Summary(seed, capacity)
+  for event in events {
+    summary.add("reader {event.reader}", event.site.name, event.visits)
+  }
+
+  summary
+}
+
+fn true_counts(events: [Event], reader: Int) -> Map<Text, Int> {
+  var counts = Map<Text, Int>()
+  for event in events {
+    if event.reader == reader { counts.get_or_insert(event.site.name, 0) += event.visits }
+  }
+
+  counts
+}
+
+test "a key's visits are counted for each source" {
+  var summary = Summary(seed)
+  summary.add("ann", "sport")
+  summary.add("ann", "news", 2)
+  summary.add("", "news")
+  expect summary.counts_of("ann") == Map.of_pairs([("news", 2), ("sport", 1)])
+  expect summary.counts_of("") == Map.of_pairs([("news", 1)])
+  expect summary.counts_of("bob") == Map<Text, Int>()
+  expect summary.sources() == ["news", "sport"] and summary.retained() == 2
+  expect summary.visits == 4 and summary.visits_to("news") == 3 and summary.visits_to("food") == 0
+}
+
+test "a key's counts are exact or unknown" (capacity: SmallCapacity, events: List<Event>) {
+  summary = summary_of(capacity, events)
+  expect summary.retained() == min(capacity, Set.of(events.map(event => event.reader)).size)
+
+  var found = 0
+  for reader in 0..16 {
+    counts = summary.counts_of("reader {reader}") else continue
+    expect counts == true_counts(events, reader)
+    if not counts.is_empty() { found += 1 }
+  }
+
+  expect found == summary.retained()
+}
+
+test "merging equals reading it all, in any order" (
+  capacity: SmallCapacity,
+  first: List<Event>,
+  second: List<Event>,
+) {
+  var merged = summary_of(capacity, first)
+  merged.merge(summary_of(capacity + each(0, 3), second))
+  expect merged == summary_of(capacity, first + second)
+  expect merged == summary_of(capacity, (first + second).reversed())
+}
+
+test "a summary that wouldn't merge correctly is refused" {
+  var summary = Summary(seed, 8)
+  summary.add("ann", "news")
+  before = copy summary
+  expect summary.merge(Summary(seed + 1, 8)) fails Mismatch.different_seed
+  expect summary.merge(Summary(seed, 7)) fails Mismatch.smaller_capacity
+  expect summary == before
+}
+
+test "visits that don't fit are refused, and change nothing" {
+  var summary = Summary(seed)
+  summary.add("ann", "news", Int.max_value())
+  before = copy summary
+  expect summary.add("bob", "sport") fails TooManyVisits {}
+  expect summary.merge(before) fails TooManyVisits {}
+  expect summary == before
+}
+
+// The numbers come from another implementation of SipHash-2-4.
+test "the choice of keys never changes" {
+  expect hash_of("ann", 0) == 0x19637440864a18a9
+  expect hash_of("a reader with a longer id", 2027) == 0x74985612f5c436ce
+}
