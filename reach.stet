@@ -7,7 +7,14 @@
 pub module
 
 import siphash
+import ./estimate
 import ./sample { Counts, Hash, Sample, add_counts }
+import ./spread
+
+pub type Estimate = estimate.Estimate
+pub type Quality = estimate.Quality
+pub type Spread = spread.Spread
+pub type Bin = spread.Bin
 
 // The most keys that a summary keeps. Four times the capacity halves the error.
 pub type Capacity = sample.Capacity
@@ -84,6 +91,12 @@ pub fn Summary.counts_of(self, key: [u8]) -> Map<Text, Int>? {
   hash = hash_of(key, @seed)
   if hash >= @sample.cutoff { return none }
   @sample.keys.get(hash) else Map()
+}
+
+// How often keys came, counting each key's visits to all the sources together.
+pub fn Summary.spread(self) -> Spread {
+  sampled = @sample.keys.iter().map((_, counts) => counts.values().sum())
+  spread.of(sampled, @visits, @sample.cutoff)
 }
 
 // Summaries from different versions of this package only merge correctly if this never changes.

@@ -84,3 +84,52 @@ test "the choice of keys never changes" {
   expect hash_of("ann", 0) == 0x19637440864a18a9
   expect hash_of("a reader with a longer id", 2027) == 0x74985612f5c436ce
 }
+
+// The visits of each reader who came to any of these sites.
+fn true_visits(events: [Event], sites: [Site]) -> List<Int> {
+  var visits = Map<Int, Int>()
+  for event in events {
+    if sites.has(event.site) { visits.get_or_insert(event.reader, 0) += event.visits }
+  }
+
+  visits.values()
+}
+
+// What has to hold of any estimate, however unlucky the sample.
+fn expect_honest(found: Estimate, truth: Int, is_all_retained: Bool) {
+  expect found.low <= found.value <= found.high
+  if is_all_retained { expect found.quality == :exact }
+  if found.quality == :exact {
+    expect found.low == truth and found.high == truth
+  } else {
+    expect found.is_thin()  // These streams have fewer than 30 readers.
+  }
+}
+
+test "the spread is exact while every key fits, and flagged after" (
+  capacity: SmallCapacity,
+  events: List<Event>,
+) {
+  counts = summary_of(capacity, events).spread()
+  truth = true_visits(events, Site.all)
+  fits = truth.size <= capacity
+  expect_honest(counts.reach(), truth.size, fits)
+  for n in 1..20 {
+    expect_honest(counts.at_least(n), truth.count(visits => visits >= n), fits)
+    expect_honest(counts.exactly(n), truth.count(visits => visits == n), fits)
+    expect counts.at_least(n + 1).value <= counts.at_least(n).value
+    expect counts.at_least(n).high * n <= truth.sum()
+  }
+}
+
+test "the histogram has each sampled key once" (capacity: SmallCapacity, events: List<Event>) {
+  summary = summary_of(capacity, events)
+  bins = summary.spread().histogram()
+  expect bins.sum(bin => bin.keys.support) == summary.retained()
+  expect bins.map(bin => bin.visits).is_sorted()
+  for bin in bins { expect bin.keys == summary.spread().exactly(bin.visits) }
+}
+
+test "an empty summary has exactly nobody" {
+  expect "{Summary(seed).spread().reach()}" == "0" and Summary(seed).spread().histogram() == []
+}

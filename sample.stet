@@ -8,7 +8,7 @@ import sorted { SortedMap }
 pub const hash_space: u64 = 1 << 63
 
 pub type Hash = u64 where it < hash_space
-pub type Cutoff = u64 where it <= hash_space
+pub type Cutoff = u64 where 1 <= it <= hash_space
 pub type Capacity = Int where it >= 1
 pub type Visits = Int where it >= 1
 

@@ -1,0 +1,87 @@
+// Scales what's in the sample up to all the keys, and says how far to trust the answer.
+//
+// An estimate is what the sampled keys are known to add, plus a guess at what the others do.
+import ./sample { Cutoff, hash_space }
+
+// With fewer sampled keys than this, a count can easily be off by a third.
+pub const min_support = 30
+
+// A likely range reaches this many standard errors each way, and so misses about one time in
+// twenty.
+const deviations = 2.0
+
+pub type Count = Int where it >= 0
+
+pub type Quality =
+  | exact  // The keys outside the sample can't change it.
+  | supported
+  | thin  // Too few sampled keys are behind it, or its range is wider than its value.
+
+pub type Estimate {
+  pub readonly value: Int,
+  pub readonly low: Int,  // The truth is from low to high, about 19 times in 20.
+  pub readonly high: Int,
+  pub readonly support: Int,  // The number of sampled keys that add to the value.
+  pub readonly quality: Quality,
+}
+
+Estimate is Equal
+
+pub fn Estimate.is_thin(self) -> Bool { @quality == :thin }
+
+// The flag is part of the text, so that a report can't lose it by accident.
+pub Estimate is Shown {
+  fn text(self) -> Text {
+    value = @value.with_commas()
+    range = "{@low.with_commas()} to {@high.with_commas()}"
+    match @quality {
+      :exact => value
+      :supported => "about {value} ({range})"
+      :thin => "about {value} ({range}, thin support)"
+    }
+  }
+}
+
+// What the keys outside the sample probably add to a sum, and the likely range of that.
+pub data Guess { value: i128, low: F64, high: F64 }
+
+// Estimates how many keys pass a test. `room` is the most that could do so outside the sample.
+pub fn of_keys(sampled: Count, room: Count, cutoff: Cutoff) -> Estimate {
+  combine(sampled, guess_rest(sampled, F64(sampled), 1, cutoff), room, support: sampled)
+}
+
+// Adds a guess to what's known. The rest is certain to be from 0 to `room`, so the guess is too.
+pub fn combine(known: Count, guess: Guess, room: Count, support: Count) -> Estimate {
+  rest = Int(max(0, min(guess.value, i128(room))))
+  value = known + rest
+  low = known + guess.low.floor().to_int_clamped(0, rest)
+  high = known + guess.high.ceil().to_int_clamped(rest, room)
+  quality: Quality = if room == 0 {
+    :exact
+  } else if support < min_support or high - low > value {
+    :thin
+  } else {
+    :supported
+  }
+
+  Estimate { value, low, high, support, quality }
+}
+
+// Takes the sum of an amount over the sampled keys, the sum of its squares, and the most that it
+// can be for one key.
+pub fn guess_rest(sum: Count, squares: F64, most_per_key: Count, cutoff: Cutoff) -> Guess {
+  odds = F64(hash_space - cutoff) / F64(cutoff)  // The keys outside the sample, for each one in it.
+  middle = F64(sum) * odds
+  margin = deviations * (squares * odds * (1.0 + odds)).sqrt()
+
+  // The sample may have missed the keys that matter, and would then understate its own error too.
+  // So the top is a score bound, which allows for them even if none was sampled.
+  missed = deviations * deviations * odds * F64(most_per_key) / 2.0
+  high = middle + missed + (missed * missed + margin * margin).sqrt()
+  Guess { value: scale_to_rest(sum, cutoff), low: middle - margin, high }
+}
+
+// Rounds to the nearest whole number. Integers keep it the same on every machine.
+pub fn scale_to_rest(sum: Count, cutoff: Cutoff) -> i128 {
+  (i128(sum) * i128(hash_space - cutoff) + i128(cutoff / 2)) / i128(cutoff)
+}
