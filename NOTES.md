@@ -20,3 +20,8 @@
 6. A summary never holds more keys than its capacity, and discards none while it has room.
 7. An estimate is never impossible: there are no more readers than visits, and a cap never removes
    more visits than there were.
+
+## Other rules
+- A source that has had no visit isn't an error. It has exactly no visits and no audience.
+- Naming a source twice in `spread_within` counts it once.
+- Keys and source names are compared byte for byte, and may be empty.

@@ -99,6 +99,34 @@ pub fn Summary.spread(self) -> Spread {
   spread.of(sampled, @visits, @sample.cutoff)
 }
 
+// How often keys came to these sources, leaving out their visits to any other.
+pub fn Summary.spread_within(self, sources: [Text]) -> Spread {
+  chosen = Set.of(sources)
+  sampled = @sample.keys.iter().map((_, counts) => visits_within(counts, chosen))
+  spread.of(sampled.filter(n => n > 0), visits_within(@visits_by_source, chosen), @sample.cutoff)
+}
+
+fn visits_within(counts: Counts, sources: Set<Text>) -> Int {
+  var total = 0
+  for source, visits in counts {
+    if sources.has(source) { total += visits }
+  }
+
+  total
+}
+
+// The number of keys that came to this source and to no other.
+pub fn Summary.exclusive_audience(self, source: Str) -> Estimate {
+  var exclusive = 0, unsampled_visits = @visits_to(source)
+  for entry in @sample.keys.iter() {
+    visits = entry.value.get(source) else continue
+    unsampled_visits -= visits
+    if entry.value.size == 1 { exclusive += 1 }
+  }
+
+  estimate.of_keys(exclusive, room: unsampled_visits, cutoff: @sample.cutoff)
+}
+
 // Summaries from different versions of this package only merge correctly if this never changes.
 fn hash_of(key: [u8], seed: u64) -> Hash {
   var secret = [u8(0); 16]

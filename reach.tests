@@ -133,3 +133,39 @@ test "the histogram has each sampled key once" (capacity: SmallCapacity, events:
 test "an empty summary has exactly nobody" {
   expect "{Summary(seed).spread().reach()}" == "0" and Summary(seed).spread().histogram() == []
 }
+
+test "a spread within some sources ignores the others" (
+  capacity: SmallCapacity,
+  events: List<Event>,
+  sites: List<Site>,  // It may be empty, or name a site twice.
+) {
+  counts = summary_of(capacity, events).spread_within(sites.map(site => "{site.name}"))
+  truth = true_visits(events, sites)
+  fits = true_visits(events, Site.all).size <= capacity
+  for n in 1..20 {
+    expect_honest(counts.at_least(n), truth.count(visits => visits >= n), fits)
+  }
+
+  expect counts.histogram().sum(bin => bin.keys.support) == counts.reach().support
+}
+
+test "an exclusive audience came to no other source" (
+  capacity: SmallCapacity,
+  events: List<Event>,
+) {
+  summary = summary_of(capacity, events)
+  everyone = true_visits(events, Site.all).size
+  for site in Site.all {
+    elsewhere = true_visits(events, Site.all.filter(other => other != site)).size
+    expect_honest(summary.exclusive_audience(site.name), everyone - elsewhere, everyone <= capacity)
+  }
+}
+
+test "a reader stops being exclusive when another site's summary has them" {
+  var news = Summary(seed), sport = Summary(seed)
+  for reader in ["ann", "bob"] { news.add(reader, "news") }
+  sport.add("bob", "sport")
+  expect news.exclusive_audience("news").value == 2
+  news.merge(sport)
+  expect news.exclusive_audience("news").value == 1 and news.exclusive_audience("sport").value == 0
+}
