@@ -169,3 +169,53 @@ test "a reader stops being exclusive when another site's summary has them" {
   news.merge(sport)
   expect news.exclusive_audience("news").value == 1 and news.exclusive_audience("sport").value == 0
 }
+
+test "a cap removes each key's visits beyond it" (capacity: SmallCapacity, events: List<Event>) {
+  counts = summary_of(capacity, events).spread()
+  truth = true_visits(events, Site.all)
+  for cap in 1..20 {
+    removed = counts.removed_by_cap(cap)
+    expect_honest(removed, truth.sum(visits => max(visits - cap, 0)), truth.size <= capacity)
+    expect counts.removed_by_cap(cap + 1).value <= removed.value
+    expect removed.high <= truth.sum()
+  }
+}
+
+// 20,000 readers come from one to five times each, so a cap of 3 removes 12,000 of their visits.
+fn ordinary_readers() -> Summary {
+  var summary = Summary(seed, 1024)
+  for reader in 0..20_000 { summary.add("reader {reader}", "news", 1 + reader % 5) }
+  summary
+}
+
+test "a cap that nobody reaches is estimated to remove nothing" {
+  expect ordinary_readers().spread().removed_by_cap(5).value == 0
+}
+
+test "a crawler's visits are counted once, whether or not it's sampled" {
+  is_sampled = each(false, true)
+  var summary = ordinary_readers(), n = 0
+  while (summary.counts_of("crawler {n}") is not none) != is_sampled { n += 1 }
+  summary.add("crawler {n}", "news", 1_000_003)
+  expect (summary.counts_of("crawler {n}") is not none) == is_sampled
+
+  removed = summary.spread().removed_by_cap(3)
+  expect removed.low <= 1_012_000 <= removed.high and removed.high - removed.low < 10_000
+  expect removed.quality == :supported
+
+  // A crawler that wasn't sampled can't be told from many lesser ones, which this cap wouldn't
+  // touch.
+  high_cap = summary.spread().removed_by_cap(500_000)
+  expect high_cap.quality == if is_sampled { :exact } else { :thin }
+  expect high_cap.low <= 500_003 <= high_cap.high
+}
+
+test "the largest counts don't overflow an estimate" {
+  var summary = Summary(each(u64(0), 1, 2, 3), 1)
+  for reader in ["ann", "bob", "cy"] { summary.add(reader, "news", Int.max_value() / 3) }
+  n = each(1, 2, Int.max_value() / 3, Int.max_value())
+  counts = summary.spread()
+  for found in [counts.at_least(n), counts.exactly(n), counts.removed_by_cap(n)] {
+    expect 0 <= found.low <= found.value <= found.high <= summary.visits
+  }
+}

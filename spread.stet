@@ -1,5 +1,5 @@
 // The spread of visit counts: how many keys came once, twice or many times.
-import ./estimate { Count, Estimate }
+import ./estimate { Count, Estimate, Guess, guess_rest, scale_to_rest }
 import ./sample { Cutoff, Visits }
 
 // A snapshot, which doesn't change when its summary does.
@@ -36,6 +36,45 @@ pub fn Spread.histogram(self) -> List<Bin> {
   @sampled.chunks_by(visits => visits).map(keys => {
     Bin { visits: keys[0], keys: @keys_with(keys[0], keys.size) }
   })
+}
+
+// The visits that would have been removed if each key were allowed only `cap` of them.
+pub fn Spread.removed_by_cap(self, cap: Visits) -> Estimate {
+  kept = @sampled.sum(visits => min(visits, cap))
+  removed = @sampled.sum() - kept
+
+  // One busy key, such as a crawler, can make up most of what's removed, and the sample has either
+  // missed it or counts it many times over. But no key adds more than the cap to what's kept. So
+  // the range comes from estimating that, and taking it from the exact number of visits.
+  var squares = 0.0
+  for visits in @sampled { squares += F64(min(visits, cap)).powi(2) }
+  rest_kept = guess_rest(kept, squares, most_per_key: cap, cutoff: @cutoff)
+  rest_removed = Guess {
+    // With no sign of such a key, scaling what's removed is more precise, above all for a high cap.
+    value: if @accounts_for_visits() {
+      scale_to_rest(removed, @cutoff)
+    } else {
+      i128(@unsampled_visits) - rest_kept.value
+    },
+    low: F64(@unsampled_visits) - rest_kept.high,
+    high: F64(@unsampled_visits) - rest_kept.low,
+  }
+
+  estimate.combine(
+    removed,
+    rest_removed,
+    room: max(@unsampled_visits - cap, 0),  // The most is removed if one key has all those visits.
+    support: @sampled.count(visits => visits > cap),
+  )
+}
+
+// Whether the sample's visits scale up to the exact total, to within three standard errors of a
+// count of its keys. This mustn't depend on the cap, or a higher cap could seem to remove more.
+fn Spread.accounts_for_visits(self) -> Bool {
+  sampled_visits = @sampled.sum()
+  gap = F64(scale_to_rest(sampled_visits, @cutoff)) - F64(@unsampled_visits)
+  all_visits = F64(sampled_visits) + F64(@unsampled_visits)
+  gap * gap * F64(@sampled.size) <= 9.0 * all_visits * F64(@unsampled_visits)
 }
 
 // Scales up a number of sampled keys that each have at least these visits.
