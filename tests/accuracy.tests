@@ -1,0 +1,58 @@
+// Compares the estimates with the truth over many seeds, each of which draws a different sample.
+import reach { Estimate, Summary }
+
+const readers = 4000
+const capacity = 256
+const seeds = 200
+
+type Audience = even | long_tailed
+
+fn visits_of(audience: Audience, reader: Int) -> Int {
+  match audience {
+    :even => 1 + reader % 5
+    :long_tailed => readers / (reader + 1)
+  }
+}
+
+// Every third reader comes only to sport. The others come to news once, and to sport after that.
+fn summary_of(audience: Audience, seed: u64) -> Summary {
+  var summary = Summary(seed, capacity)
+  for reader in 0..readers {
+    key = u64(reader).le_bytes()
+    summary.add(key, if reader % 3 == 0 { "sport" } else { "news" })
+    visits = visits_of(audience, reader)
+    if visits > 1 { summary.add(key, "sport", visits - 1) }
+  }
+
+  summary
+}
+
+// The range usually holds the truth, and the errors don't lean one way.
+fn expect_calibrated(estimates: [Estimate], truth: Int) {
+  expect estimates.count(found => found.low <= truth <= found.high) >= seeds * 92 / 100
+  expect (estimates.sum(found => found.value) / seeds - truth).abs() <= truth * 4 / 100
+  expect estimates.count(found => found.is_thin()) <= seeds / 20
+}
+
+test "estimates are centered on the truth, and their ranges hold it" {
+  set_time_limit(120s)
+  audience = each(Audience.all)
+  truth = List.filled_by(readers, reader => visits_of(audience, reader))
+  summaries =
+    List.filled_by(seeds, seed => summary_of(audience, u64(seed)) catch e { panic("{e}") })
+  spreads = summaries.map(summary => summary.spread())
+
+  expect_calibrated(spreads.map(spread => spread.reach()), readers)
+  expect_calibrated(spreads.map(spread => spread.exactly(1)), truth.count(n => n == 1))
+  expect_calibrated(spreads.map(spread => spread.at_least(3)), truth.count(n => n >= 3))
+  expect_calibrated(spreads.map(spread => spread.removed_by_cap(2)), truth.sum(n => max(n - 2, 0)))
+  expect_calibrated(
+    summaries.map(summary => summary.exclusive_audience("sport")),
+    readers.ceil_div(3),
+  )
+
+  expect_calibrated(
+    summaries.map(summary => summary.spread_within(["news"]).reach()),
+    readers - readers.ceil_div(3),
+  )
+}
