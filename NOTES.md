@@ -25,3 +25,5 @@
 - A source that has had no visit isn't an error. It has exactly no visits and no audience.
 - Naming a source twice in `spread_within` counts it once.
 - Keys and source names are compared byte for byte, and may be empty.
+- Merging doesn't notice a summary that was merged before. Its visits then count twice, just as if
+  its stream had been read twice.

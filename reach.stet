@@ -6,9 +6,13 @@
 
 pub module
 
+part saving
+
+import bytes { Bytes }
+import crc
 import siphash
 import ./estimate
-import ./sample { Counts, Hash, Sample, add_counts }
+import ./sample { Counts, Cutoff, Hash, Sample, add_counts, hash_space }
 import ./spread
 
 pub type Estimate = estimate.Estimate
