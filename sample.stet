@@ -15,17 +15,47 @@ pub type Visits = Int where it >= 1
 // The visits from each source. A source that has none is left out.
 pub type Counts = Map<Text, Int>
 
+// The counts for each hash.
+pub type Keys = SortedMap<u64, Counts>
+
 pub type Sample {
   pub readonly capacity: Capacity,
   pub readonly cutoff: Cutoff,
-  pub readonly keys: SortedMap<u64, Counts>,
+  pub readonly keys: Keys,
 }
+  claim @keys.is_valid()
+  claim every hash: u64 {
+    if @keys.has(hash) { hash < @cutoff }
+  }
+
+  // It's never over its capacity, and discards nothing while it has room.
+  claim @keys.size <= @capacity
+  claim @cutoff == hash_space or @keys.size == @capacity
 
 pub fn Sample.new(capacity: Capacity) -> Sample {
+  claim result.capacity == capacity and result.cutoff == hash_space
+  claim every hash: u64 { not result.keys.has(hash) }
+
   Sample { capacity, cutoff: hash_space, keys: SortedMap.new() }
 }
 
 pub fn Sample.add(edit self, hash: Hash, source: Str, visits: Visits) {
+  claim @capacity == old @capacity and @cutoff <= old @cutoff
+  claim @cutoff == old @cutoff or @cutoff == hash or (old @keys).has(@cutoff)
+  claim every any_hash: u64 {
+    @keys.has(any_hash) == (any_hash < @cutoff and (any_hash == hash or (old @keys).has(any_hash)))
+  }
+
+  claim every any_hash: u64 {
+    every any_source: Text {
+      if any_hash < @cutoff {
+        count_in(@keys, any_hash, any_source)
+          == count_in(old @keys, any_hash, any_source)
+            + if any_hash == hash and any_source == source { visits } else { 0 }
+      }
+    }
+  }
+
   if hash >= @cutoff { return }
   @keys.get_or_insert(hash, Map()).get_or_insert(source, 0) += visits
   trim(edit @keys, edit @cutoff, @capacity)
@@ -35,26 +65,143 @@ pub fn Sample.add(edit self, hash: Hash, source: Str, visits: Visits) {
 pub fn Sample.merge(edit self, other: Sample) {
   require other.capacity >= @capacity
 
+  claim @capacity == old @capacity and @cutoff <= min(old @cutoff, other.cutoff)
+  claim @cutoff == min(old @cutoff, other.cutoff)
+    or (old @keys).has(@cutoff)
+    or other.keys.has(@cutoff)
+  claim every hash: u64 {
+    @keys.has(hash) == (hash < @cutoff and ((old @keys).has(hash) or other.keys.has(hash)))
+  }
+
+  claim every hash: u64 {
+    every source: Text {
+      if hash < @cutoff {
+        count_in(@keys, hash, source)
+          == count_in(old @keys, hash, source) + count_in(other.keys, hash, source)
+      }
+    }
+  }
+
   // Above the lower of the two cutoffs, one side's counts are unknown.
   @cutoff = min(@cutoff, other.cutoff)
   _ = @keys.split_off(@cutoff)
-
-  for entry in other.keys.iter() {
-    if entry.key >= @cutoff { break }
-    add_counts(edit @keys.get_or_insert(entry.key, Map()), entry.value)
+  prove every hash: u64 {
+    identical(@keys.get(hash), if hash < @cutoff { (old @keys).get(hash) } else { none })
   }
 
+  add_keys_below(edit @keys, other.keys, @cutoff)
+
+  // The side with the lower cutoff was full, and all its keys are here.
+  proof no_more_keys(if @cutoff == other.cutoff { other.keys } else { old @keys }, @keys)
   trim(edit @keys, edit @cutoff, @capacity)
 }
 
+fn add_keys_below(edit keys: Keys, more: Keys, cutoff: Cutoff) {
+  proved require keys.is_valid(), more.is_valid()
+
+  claim keys.is_valid()
+  claim every hash: u64 {
+    keys.has(hash) == ((old keys).has(hash) or (hash < cutoff and more.has(hash)))
+  }
+
+  claim every hash: u64 {
+    every source: Text {
+      if hash < cutoff {
+        count_in(keys, hash, source)
+          == count_in(old keys, hash, source) + count_in(more, hash, source)
+      }
+    }
+  }
+
+  for at, entry in more.iter() {
+    invariant keys.is_valid() and _rest.is_valid() and not _rest.is_reversed()
+    invariant at <= more.size and identical(_rest.entries(), more.entries()[at..])
+    invariant every hash: u64 {
+      keys.has(hash)
+        == ((old keys).has(hash)
+          or (hash < cutoff and 0 <= sorted.index_of(more.entries(), hash) < at))
+    }
+
+    invariant every hash: u64 {
+      every source: Text {
+        if hash < cutoff {
+          count_in(keys, hash, source)
+            == count_in(old keys, hash, source)
+              + if sorted.index_of(more.entries(), hash) < at {
+                count_in(more, hash, source)
+              } else {
+                0
+              }
+        }
+      }
+    }
+
+    if entry.key < cutoff {
+      add_counts(edit keys.get_or_insert(entry.key, Map()), entry.value)
+    }
+  }
+}
+
 pub fn add_counts(edit counts: Counts, more: Counts) {
+  claim every source: Text {
+    count_of(counts, source) == count_of(old counts, source) + count_of(more, source)
+  }
+
   for source, visits in more { counts.get_or_insert(source, 0) += visits }
 }
 
 // Discards the largest hashes until the rest fit, and lowers the cutoff to shut them out.
-fn trim(edit keys: SortedMap<u64, Counts>, edit cutoff: Cutoff, capacity: Capacity) {
+fn trim(edit keys: Keys, edit cutoff: Cutoff, capacity: Capacity) {
+  proved require keys.is_valid(),
+    every hash: u64 {
+      if keys.has(hash) { hash < cutoff }
+    }
+
+  claim keys.is_valid() and keys.size == min(old keys.size, capacity)
+  claim if old keys.size <= capacity { cutoff == old cutoff } else { (old keys).has(cutoff) }
+  claim every hash: u64 {
+    identical(keys.get(hash), if hash < cutoff { (old keys).get(hash) } else { none })
+  }
+
   while keys.size > capacity {
+    decreases keys.size
+    invariant keys.is_valid() and min(old keys.size, capacity) <= keys.size <= old keys.size
+    invariant if keys.size == old keys.size { cutoff == old cutoff } else { (old keys).has(cutoff) }
+    invariant every hash: u64 {
+      identical(keys.get(hash), if hash < cutoff { (old keys).get(hash) } else { none })
+    }
+
     largest = keys.pop_last() else panic("a sample that's over its capacity has a key")
     cutoff = largest.key
   }
+}
+
+pub spec fn count_of(counts: Counts, source: Text) -> Int { counts.get(source) else 0 }
+
+pub spec fn count_in(keys: Keys, hash: u64, source: Text) -> Int {
+  if keys.get(hash) is some(counts) { count_of(counts, source) } else { 0 }
+}
+
+// If one map has all of another's hashes, it's at least as large, and larger if it has any more.
+pub proof fn no_more_keys(part: Keys, whole: Keys) {
+  require part.is_valid(), whole.is_valid()
+  require every hash: u64 {
+    if part.has(hash) { whole.has(hash) }
+  }
+
+  claim part.size <= whole.size
+  claim if part.size == whole.size {
+    every hash: u64 {
+      if whole.has(hash) { part.has(hash) }
+    }
+  }
+
+  part.is_ascending_when_valid()
+  spec hashes = whole.entries().map(entry => entry.key)
+  prove every entry in part.entries() { part.has(entry.key) and whole.has(entry.key) }
+  prove every entry in part.entries() {
+    hashes[sorted.index_of(whole.entries(), entry.key)] == entry.key
+  }
+
+  pigeonhole(part.entries(), entry => entry.key, hashes)
 }
