@@ -52,17 +52,27 @@ pub type Summary {
   visits_by_source: Counts,
   sample: Sample,
 }
+  claim @visits >= 0
 
 Summary is Equal
 
 // Summaries that will be merged need the same seed. Anyone who knows it can make up keys that skew
 // the estimates, so if visitors choose their own keys, pick it at random and keep it from them.
 pub fn Summary.new(seed: u64, capacity: Capacity = default_capacity) -> Summary {
+  claim result.seed == seed and result.visits == 0 and identical(result.sample, Sample(capacity))
+
   Summary { seed, visits: 0, visits_by_source: Map(), sample: Sample(capacity) }
 }
 
 // Records visits by one key to one source. If it fails, nothing has changed.
 pub fn Summary.add(edit self, key: [u8], source: Str, visits: Visits = 1) fails TooManyVisits {
+  claim fails == (old @visits + visits > Int.max_value())
+  claim if fails { identical(self, old self) }
+  claim if succeeds { @seed == old @seed and @visits == old @visits + visits }
+  claim if succeeds {
+    @sample.is_after_add(old @sample, hash_of(key, @seed), source, visits)
+  }
+
   @visits = @visits.checked_add(visits) else fail TooManyVisits {}
   @visits_by_source.get_or_insert(source, 0) += visits
   @sample.add(hash_of(key, @seed), source, visits)
@@ -71,6 +81,14 @@ pub fn Summary.add(edit self, key: [u8], source: Str, visits: Visits = 1) fails 
 // Adds all that another summary has read, as if this one had read it too. Sources with the same
 // name are the same source. If it fails, nothing has changed.
 pub fn Summary.merge(edit self, other: Summary) fails Mismatch | TooManyVisits {
+  claim succeeds
+    == (other.seed == old @seed
+      and other.capacity() >= (old self).capacity()
+      and old @visits + other.visits <= Int.max_value())
+  claim if fails { identical(self, old self) }
+  claim if succeeds { @seed == old @seed and @visits == old @visits + other.visits }
+  claim if succeeds { @sample.is_after_merge(old @sample, other.sample) }
+
   if other.seed != @seed { fail Mismatch.different_seed }
   if other.capacity() < @capacity() { fail Mismatch.smaller_capacity }
   @visits = @visits.checked_add(other.visits) else fail TooManyVisits {}
@@ -92,6 +110,13 @@ pub fn Summary.visits_to(self, source: Str) -> Int { @visits_by_source.get(sourc
 // Returns a key's exact visits to each source, which is an empty Map if it's known never to have
 // come. Returns none if its hash isn't below the cutoff, so that nothing is known about it.
 pub fn Summary.counts_of(self, key: [u8]) -> Map<Text, Int>? {
+  claim (result is not none) == (hash_of(key, @seed) < @sample.cutoff)
+  claim if result is some(counts) {
+    every source: Text {
+      sample.count_of(counts, source) == sample.count_in(@sample.keys, hash_of(key, @seed), source)
+    }
+  }
+
   hash = hash_of(key, @seed)
   if hash >= @sample.cutoff { return none }
   @sample.keys.get(hash) else Map()

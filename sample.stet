@@ -40,21 +40,7 @@ pub fn Sample.new(capacity: Capacity) -> Sample {
 }
 
 pub fn Sample.add(edit self, hash: Hash, source: Str, visits: Visits) {
-  claim @capacity == old @capacity and @cutoff <= old @cutoff
-  claim @cutoff == old @cutoff or @cutoff == hash or (old @keys).has(@cutoff)
-  claim every any_hash: u64 {
-    @keys.has(any_hash) == (any_hash < @cutoff and (any_hash == hash or (old @keys).has(any_hash)))
-  }
-
-  claim every any_hash: u64 {
-    every any_source: Text {
-      if any_hash < @cutoff {
-        count_in(@keys, any_hash, any_source)
-          == count_in(old @keys, any_hash, any_source)
-            + if any_hash == hash and any_source == source { visits } else { 0 }
-      }
-    }
-  }
+  claim @is_after_add(old self, hash, source, visits)
 
   if hash >= @cutoff { return }
   @keys.get_or_insert(hash, Map()).get_or_insert(source, 0) += visits
@@ -65,22 +51,7 @@ pub fn Sample.add(edit self, hash: Hash, source: Str, visits: Visits) {
 pub fn Sample.merge(edit self, other: Sample) {
   require other.capacity >= @capacity
 
-  claim @capacity == old @capacity and @cutoff <= min(old @cutoff, other.cutoff)
-  claim @cutoff == min(old @cutoff, other.cutoff)
-    or (old @keys).has(@cutoff)
-    or other.keys.has(@cutoff)
-  claim every hash: u64 {
-    @keys.has(hash) == (hash < @cutoff and ((old @keys).has(hash) or other.keys.has(hash)))
-  }
-
-  claim every hash: u64 {
-    every source: Text {
-      if hash < @cutoff {
-        count_in(@keys, hash, source)
-          == count_in(old @keys, hash, source) + count_in(other.keys, hash, source)
-      }
-    }
-  }
+  claim @is_after_merge(old self, other)
 
   // Above the lower of the two cutoffs, one side's counts are unknown.
   @cutoff = min(@cutoff, other.cutoff)
@@ -174,6 +145,46 @@ fn trim(edit keys: Keys, edit cutoff: Cutoff, capacity: Capacity) {
     largest = keys.pop_last() else panic("a sample that's over its capacity has a key")
     cutoff = largest.key
   }
+}
+
+// The claims are written in terms of these definitions, which are never compiled.
+
+// The cutoff stays or falls to a hash that was seen. Below it, nothing changes but the one count.
+pub spec fn Sample.is_after_add(self, before: Sample, added: u64, to: Str, visits: Int) -> Bool {
+  @capacity == before.capacity
+    and @cutoff <= before.cutoff
+    and (@cutoff == before.cutoff or @cutoff == added or before.keys.has(@cutoff))
+    and (every hash: u64 {
+      @keys.has(hash) == (hash < @cutoff and (hash == added or before.keys.has(hash)))
+    })
+    and every hash: u64 {
+      every source: Text {
+        if hash < @cutoff {
+          count_in(@keys, hash, source)
+            == count_in(before.keys, hash, source)
+              + if hash == added and source == to { visits } else { 0 }
+        }
+      }
+    }
+}
+
+// The cutoff is the lower of the two, or falls to a hash that was seen. Below it, the counts add
+// up.
+pub spec fn Sample.is_after_merge(self, a: Sample, b: Sample) -> Bool {
+  @capacity == a.capacity
+    and @cutoff <= min(a.cutoff, b.cutoff)
+    and (@cutoff == min(a.cutoff, b.cutoff) or a.keys.has(@cutoff) or b.keys.has(@cutoff))
+    and (every hash: u64 {
+      @keys.has(hash) == (hash < @cutoff and (a.keys.has(hash) or b.keys.has(hash)))
+    })
+    and every hash: u64 {
+      every source: Text {
+        if hash < @cutoff {
+          count_in(@keys, hash, source)
+            == count_in(a.keys, hash, source) + count_in(b.keys, hash, source)
+        }
+      }
+    }
 }
 
 pub spec fn count_of(counts: Counts, source: Text) -> Int { counts.get(source) else 0 }

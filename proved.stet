@@ -1,0 +1,121 @@
+// The rules that span many calls. This file is only here for its proofs, and users can't import it.
+import ./sample { Capacity, Hash, Sample, Visits, count_in, hash_space, no_more_keys }
+
+pub data Event { hash: Hash, source: Text, visits: Visits }
+
+spec fn was_seen(stream: [Event], hash: u64) -> Bool { stream.any(event => event.hash == hash) }
+
+spec fn true_count(stream: [Event], hash: u64, source: Text) -> Int {
+  stream.sum(event => if event.hash == hash and event.source == source { event.visits } else { 0 })
+}
+
+// Every key below the cutoff is retained, with exact counts, and the cutoff is the first left out.
+pub spec fn is_sample_of(sample: Sample, stream: [Event]) -> Bool {
+  (sample.cutoff == hash_space or was_seen(stream, sample.cutoff))
+    and (every hash: u64 {
+      sample.keys.has(hash) == (hash < sample.cutoff and was_seen(stream, hash))
+    })
+    and every hash: u64 {
+      every source: Text {
+        if hash < sample.cutoff {
+          count_in(sample.keys, hash, source) == true_count(stream, hash, source)
+        }
+      }
+    }
+}
+
+pub spec fn are_same(a: Sample, b: Sample) -> Bool {
+  a.cutoff == b.cutoff
+    and (every hash: u64 { a.keys.has(hash) == b.keys.has(hash) })
+    and every hash: u64 {
+      every source: Text {
+        count_in(a.keys, hash, source) == count_in(b.keys, hash, source)
+      }
+    }
+}
+
+// A retained key's counts are exact. This law and the next can follow each other in any order.
+pub proof fn adding_is_exact(before: Sample, stream: [Event], event: Event, after: Sample) {
+  require is_sample_of(before, stream)
+  require after.is_after_add(before, event.hash, event.source, event.visits)
+
+  claim is_sample_of(after, stream + [event])
+}
+
+pub proof fn merging_is_exact(
+  a: Sample,
+  first: [Event],
+  b: Sample,
+  second: [Event],
+  merged: Sample,
+) {
+  require is_sample_of(a, first), is_sample_of(b, second), merged.is_after_merge(a, b)
+
+  claim is_sample_of(merged, first + second)
+}
+
+// A stream has only one sample of each capacity, however that was put together.
+pub proof fn sample_is_unique(a: Sample, b: Sample, stream: [Event]) {
+  require is_sample_of(a, stream), is_sample_of(b, stream), a.capacity == b.capacity
+
+  claim are_same(a, b)
+
+  // If one cutoff were lower, the other sample would hold that hash as well as a full set of keys.
+  if a.cutoff < b.cutoff { no_more_keys(a.keys, b.keys) }
+  if b.cutoff < a.cutoff { no_more_keys(b.keys, a.keys) }
+}
+
+pub fn read_stream(capacity: Capacity, stream: [Event]) -> Sample {
+  claim result.capacity == capacity and is_sample_of(result, stream)
+
+  var sample = Sample(capacity)
+  for at, event in stream {
+    invariant sample.capacity == capacity and is_sample_of(sample, stream[..at])
+
+    spec before = sample
+    sample.add(event.hash, event.source, event.visits)
+    proof adding_is_exact(before, stream[..at], event, sample)
+    prove identical(stream[..at] + [event], stream[..at + 1])
+  }
+
+  sample
+}
+
+// Merging gives the same sample as reading the streams together.
+pub fn merge_and_read_together(
+  capacity: Capacity,
+  first: [Event],
+  second: [Event],
+) -> (Sample, Sample) {
+  claim are_same(result.0, result.1)
+
+  var merged = read_stream(capacity, first)
+  other = read_stream(capacity, second)
+  spec before = merged
+  merged.merge(other)
+  proof merging_is_exact(before, first, other, second, merged)
+
+  together = read_stream(capacity, first + second)
+  proof sample_is_unique(merged, together, first + second)
+  (merged, together)
+}
+
+pub type Change = add(Event) | merge(Sample)
+
+// A key that was seen and discarded never returns, whatever is added or merged later.
+pub fn change_later(edit sample: Sample, stream: [Event], changes: [Change]) {
+  proved require is_sample_of(sample, stream)
+
+  claim every event in stream {
+    if not (old sample).keys.has(event.hash) { not sample.keys.has(event.hash) }
+  }
+
+  for change in changes {
+    invariant sample.cutoff <= old sample.cutoff
+
+    match change {
+      :add(event) => sample.add(event.hash, event.source, event.visits)
+      :merge(other) => if other.capacity >= sample.capacity { sample.merge(other) }
+    }
+  }
+}
