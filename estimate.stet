@@ -24,6 +24,9 @@ pub type Estimate {
   pub readonly support: Int,  // The number of sampled keys that add to the value.
   pub readonly quality: Quality,
 }
+  claim 0 <= @low <= @value <= @high
+  claim if @quality == :exact { @low == @high }
+  claim if @quality == :supported { @support >= 30 and @high - @low <= @value }
 
 Estimate is Equal
 
@@ -47,11 +50,20 @@ pub data Guess { value: i128, low: F64, high: F64 }
 
 // Estimates how many keys pass a test. `room` is the most that could do so outside the sample.
 pub fn of_keys(sampled: Count, room: Count, cutoff: Cutoff) -> Estimate {
+  claim result.value == sampled + min(scaled_to_rest(sampled, cutoff), room)
+  claim result.support == sampled and result.high <= sampled + room
+  claim (result.quality == :exact) == (room == 0)
+
   combine(sampled, guess_rest(sampled, F64(sampled), 1, cutoff), room, support: sampled)
 }
 
 // Adds a guess to what's known. The rest is certain to be from 0 to `room`, so the guess is too.
 pub fn combine(known: Count, guess: Guess, room: Count, support: Count) -> Estimate {
+  claim result.value == known + max(0, min(guess.value, room)) and result.support == support
+  claim known <= result.low and result.high <= known + room
+  claim (result.quality == :exact) == (room == 0)
+  claim if result.quality == :thin { support < 30 or result.high - result.low > result.value }
+
   rest = Int(max(0, min(guess.value, i128(room))))
   value = known + rest
   low = known + guess.low.floor().to_int_clamped(0, rest)
@@ -83,5 +95,17 @@ pub fn guess_rest(sum: Count, squares: F64, most_per_key: Count, cutoff: Cutoff)
 
 // Rounds to the nearest whole number. Integers keep it the same on every machine.
 pub fn scale_to_rest(sum: Count, cutoff: Cutoff) -> i128 {
+  claim result == scaled_to_rest(sum, cutoff) and result >= 0
+
   (i128(sum) * i128(hash_space - cutoff) + i128(cutoff / 2)) / i128(cutoff)
+}
+
+pub spec fn scaled_to_rest(sum: Int, cutoff: Cutoff) -> Int {
+  (sum * (hash_space - cutoff) + cutoff / 2) / cutoff
+}
+
+pub proof fn scaling_keeps_order(less: Int, more: Int, cutoff: Cutoff) {
+  require 0 <= less <= more
+
+  claim 0 <= scaled_to_rest(less, cutoff) <= scaled_to_rest(more, cutoff)
 }

@@ -11,7 +11,7 @@ part saving
 import bytes { Bytes }
 import crc
 import siphash
-import ./estimate
+import ./estimate { Count }
 import ./sample { Counts, Cutoff, Hash, Sample, add_counts, hash_space }
 import ./spread
 
@@ -124,7 +124,9 @@ pub fn Summary.counts_of(self, key: [u8]) -> Map<Text, Int>? {
 
 // How often keys came, counting each key's visits to all the sources together.
 pub fn Summary.spread(self) -> Spread {
-  sampled = @sample.keys.iter().map((_, counts) => counts.values().sum())
+  claim result.all_visits() == @visits
+
+  sampled = @sample.keys.iter().map((_, counts) => Count(counts.values().sum()))
   spread.of(sampled, @visits, @sample.cutoff)
 }
 
@@ -135,7 +137,7 @@ pub fn Summary.spread_within(self, sources: [Text]) -> Spread {
   spread.of(sampled.filter(n => n > 0), visits_within(@visits_by_source, chosen), @sample.cutoff)
 }
 
-fn visits_within(counts: Counts, sources: Set<Text>) -> Int {
+fn visits_within(counts: Counts, sources: Set<Text>) -> Count {
   var total = 0
   for source, visits in counts {
     if sources.has(source) { total += visits }

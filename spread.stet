@@ -1,19 +1,24 @@
 // The spread of visit counts: how many keys came once, twice or many times.
-import ./estimate { Count, Estimate, Guess, guess_rest, scale_to_rest }
+import ./estimate {
+  Count, Estimate, Guess, guess_rest, scale_to_rest, scaled_to_rest, scaling_keeps_order,
+}
 import ./sample { Cutoff, Visits }
 
 // A snapshot, which doesn't change when its summary does.
 pub type Spread {
-  sampled: List<Int>,       // The visits of each sampled key, from fewest to most.
+  sampled: List<Count>,     // The visits of each sampled key, from fewest to most.
   unsampled_visits: Count,  // The visits of all the other keys together.
   cutoff: Cutoff,
 }
+  claim @all_visits() <= Int.max_value()
 
 // The keys that came exactly this many times.
 pub data Bin { visits: Visits, keys: Estimate }
 
 // Takes the visits of each sampled key, and the exact number of visits by all keys.
-pub fn of(take sampled: List<Int>, visits: Count, cutoff: Cutoff) -> Spread {
+pub fn of(take sampled: List<Count>, visits: Count, cutoff: Cutoff) -> Spread {
+  claim result.all_visits() == visits
+
   sampled.sort()
   Spread { unsampled_visits: visits - sampled.sum(), sampled, cutoff }
 }
@@ -23,11 +28,17 @@ pub fn Spread.reach(self) -> Estimate { @at_least(1) }
 
 // The number of keys that came this many times or more.
 pub fn Spread.at_least(self, visits: Visits) -> Estimate {
+  claim result.high * visits <= @all_visits()
+
+  proof keys_need_visits(@sampled, visits)
   @keys_with(visits, @sampled.count(each_key => each_key >= visits))
 }
 
 // The number of keys that came just this many times.
 pub fn Spread.exactly(self, visits: Visits) -> Estimate {
+  claim result.high * visits <= @all_visits()
+
+  proof keys_need_visits(@sampled, visits)
   @keys_with(visits, @sampled.count(each_key => each_key == visits))
 }
 
@@ -40,6 +51,9 @@ pub fn Spread.histogram(self) -> List<Bin> {
 
 // The visits that would have been removed if each key were allowed only `cap` of them.
 pub fn Spread.removed_by_cap(self, cap: Visits) -> Estimate {
+  claim result.value == @removed_value(cap, @accounts_for_visits())
+  claim result.high <= @all_visits()
+
   kept = @sampled.sum(visits => min(visits, cap))
   removed = @sampled.sum() - kept
 
@@ -80,4 +94,47 @@ fn Spread.accounts_for_visits(self) -> Bool {
 // Scales up a number of sampled keys that each have at least these visits.
 fn Spread.keys_with(self, visits: Visits, sampled: Count) -> Estimate {
   estimate.of_keys(sampled, room: @unsampled_visits / visits, cutoff: @cutoff)
+}
+
+pub spec fn Spread.all_visits(self) -> Int { @sampled.sum() + @unsampled_visits }
+
+spec fn Spread.removed_value(self, cap: Int, is_accounted_for: Bool) -> Int {
+  kept = @sampled.sum(visits => min(visits, cap))
+  removed = @sampled.sum() - kept
+  rest = if is_accounted_for {
+    scaled_to_rest(removed, @cutoff)
+  } else {
+    @unsampled_visits - scaled_to_rest(kept, @cutoff)
+  }
+
+  removed + max(0, min(rest, @unsampled_visits - cap))
+}
+
+proof fn keys_need_visits(sampled: [Count], visits: Visits) {
+  claim sampled.count(each_key => each_key >= visits) * visits <= sampled.sum()
+  claim sampled.count(each_key => each_key == visits) * visits <= sampled.sum()
+}
+
+pub proof fn at_least_never_rises(spread: Spread, fewer: Visits, more: Visits) {
+  require fewer <= more
+
+  claim spread.at_least(more).value <= spread.at_least(fewer).value
+
+  scaling_keeps_order(
+    spread.sampled.count(n => n >= more),
+    spread.sampled.count(n => n >= fewer),
+    spread.cutoff,
+  )
+}
+
+pub proof fn higher_cap_never_removes_more(spread: Spread, lower: Visits, higher: Visits) {
+  require lower <= higher
+
+  claim spread.removed_by_cap(higher).value <= spread.removed_by_cap(lower).value
+
+  spec kept_low = spread.sampled.sum(n => min(n, lower))
+  spec kept_high = spread.sampled.sum(n => min(n, higher))
+  spec all = spread.sampled.sum()
+  scaling_keeps_order(kept_low, kept_high, spread.cutoff)
+  scaling_keeps_order(all - kept_high, all - kept_low, spread.cutoff)
 }
