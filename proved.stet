@@ -72,10 +72,7 @@ pub fn read_stream(capacity: Capacity, stream: [Event]) -> Sample {
   for at, event in stream {
     invariant sample.capacity == capacity and is_sample_of(sample, stream[..at])
 
-    spec before = sample
     sample.add(event.hash, event.source, event.visits)
-    proof adding_is_exact(before, stream[..at], event, sample)
-    prove identical(stream[..at] + [event], stream[..at + 1])
   }
 
   sample
@@ -91,9 +88,7 @@ pub fn merge_and_read_together(
 
   var merged = read_stream(capacity, first)
   other = read_stream(capacity, second)
-  spec before = merged
   merged.merge(other)
-  proof merging_is_exact(before, first, other, second, merged)
 
   together = read_stream(capacity, first + second)
   proof sample_is_unique(merged, together, first + second)

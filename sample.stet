@@ -207,12 +207,8 @@ pub proof fn no_more_keys(part: Keys, whole: Keys) {
     }
   }
 
-  part.is_ascending_when_valid()
   spec hashes = whole.entries().map(entry => entry.key)
   prove every entry in part.entries() { part.has(entry.key) and whole.has(entry.key) }
-  prove every entry in part.entries() {
-    hashes[sorted.index_of(whole.entries(), entry.key)] == entry.key
-  }
 
   pigeonhole(part.entries(), entry => entry.key, hashes)
 }

@@ -134,7 +134,5 @@ pub proof fn higher_cap_never_removes_more(spread: Spread, lower: Visits, higher
 
   spec kept_low = spread.sampled.sum(n => min(n, lower))
   spec kept_high = spread.sampled.sum(n => min(n, higher))
-  spec all = spread.sampled.sum()
   scaling_keeps_order(kept_low, kept_high, spread.cutoff)
-  scaling_keeps_order(all - kept_high, all - kept_low, spread.cutoff)
 }
