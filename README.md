@@ -84,7 +84,7 @@ flagged, when a cap removes only a few percent of the visits.
   reader came. A saved summary holds the seed, so keep both from the public.
 - Memory grows with the capacity, the number of sources and the sources that each sampled key came
   to, and not with the stream. On one core, a billion visits by 500 million keys took 24 seconds and
-  14 MB at the default capacity, and saved as 300 KB.
+  at most 14 MB at the default capacity, and saved as 300 KB.
 
 ## What's proved
 
