@@ -170,6 +170,12 @@ test "a reader stops being exclusive when another site's summary has them" {
   expect news.exclusive_audience("news").value == 1 and news.exclusive_audience("sport").value == 0
 }
 
+test "a reader of many sources is exclusive to none" {
+  var summary = Summary(seed)
+  for site in 0..each(2, 4, 300) { summary.add("ann", "site {site}") }
+  expect "{summary.exclusive_audience("site 0")}" == "0"
+}
+
 test "a cap removes each key's visits beyond it" (capacity: SmallCapacity, events: List<Event>) {
   counts = summary_of(capacity, events).spread()
   truth = true_visits(events, Site.all)
@@ -190,6 +196,18 @@ fn ordinary_readers() -> Summary {
 
 test "a cap that nobody reaches is estimated to remove nothing" {
   expect ordinary_readers().spread().removed_by_cap(5).value == 0
+}
+
+test "keys that just reach a cap lose nothing, so they don't support its estimate" {
+  var summary = ordinary_readers()
+  for reader in 0..200 { summary.add("regular {reader}", "news", 5000) }
+  spread = summary.spread()
+  expect spread.exactly(5).support >= 30 and 0 < spread.at_least(6).support < 30
+
+  // The range is narrow, so only the support makes this one thin.
+  removed = spread.removed_by_cap(5)
+  expect removed.high - removed.low < removed.value
+  expect removed.support == spread.at_least(6).support and removed.is_thin()
 }
 
 test "a crawler's visits are counted once, whether or not it's sampled" {

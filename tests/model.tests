@@ -1,0 +1,170 @@
+// Compares a summary with a model that keeps every visit, on streams with hundreds of readers and a
+// dozen sources. The model shares no code with the package.
+import random
+import reach { Estimate, Spread, Summary }
+import siphash
+
+const site_count = 12
+
+type Readers = Int where 1 <= it <= 400
+type SmallCapacity = Int where 1 <= it <= 200
+
+data Visit { reader: Int, site: Text, times: Int }
+
+// A reader's visits to each site.
+data Reader { hash: u64, visits: Map<Text, Int> }
+
+// The readers are in order of their hashes, so the sample is the first `capacity` of them.
+data Model { readers: List<Reader>, capacity: Int }
+
+// Half the readers keep to one site, and the others roam over any number. A few are very busy.
+fn traffic(seed: u64, readers: Int) -> List<Visit> {
+  var rng = random.new(Int(seed >> 1)), visits = List<Visit>()
+  for reader in 0..readers {
+    home = rng.below(site_count)
+    sites = if rng.below(2) == 0 { 1 } else { 1 + rng.below(site_count) }
+    for step in 0..sites + rng.below(3) {
+      times = 1 + rng.below(if rng.below(50) == 0 { 1000 } else { 2 })
+      visits.push(Visit { reader, site: "site {(home + step % sites) % site_count}", times })
+    }
+  }
+
+  rng.shuffle(edit visits)
+  visits
+}
+
+// Reads the stream in three parts, which are saved, loaded and merged, and then reads the rest.
+fn summary_of(seed: u64, capacity: Int, visits: [Visit]) -> Summary {
+  var summary = Summary(seed, capacity)
+  size = visits.size / 4
+  for part in 0..3 {
+    var other = Summary(seed, capacity + part)
+    add_all(edit other, visits[part * size..(part + 1) * size])
+    summary.merge(Summary.from_bytes(other.to_bytes()))
+  }
+
+  summary = Summary.from_bytes(summary.to_bytes())
+  add_all(edit summary, visits[3 * size..])
+  summary
+}
+
+fn add_all(edit summary: Summary, visits: [Visit]) {
+  for visit in visits {
+    summary.add("reader {visit.reader}", visit.site, visit.times)
+  }
+}
+
+fn model_of(seed: u64, capacity: Int, visits: [Visit]) -> Model {
+  var secret = [u8(0); 16], readers = Map<Int, Reader>()
+  secret.store_le64(0, seed)
+  for visit in visits {
+    hash = siphash.siphash(secret, "reader {visit.reader}") / 2
+    edit reader = readers.get_or_insert(visit.reader, Reader { hash, visits: Map() })
+    reader.visits.get_or_insert(visit.site, 0) += visit.times
+  }
+
+  Model { readers: readers.values().sorted_by(reader => reader.hash), capacity }
+}
+
+fn Model.sampled(self) -> [Reader] { @readers.first_items(@capacity) }
+
+fn Model.unsampled(self) -> [Reader] { @readers[@sampled().size..] }
+
+// The number of readers that each sampled one stands for.
+fn Model.weight(self) -> F64 {
+  first_left_out = @unsampled().first() else return 1.0
+  F64(2).powi(63) / F64(first_left_out.hash)
+}
+
+fn Reader.visits_to(self, sites: [Text]) -> Int {
+  @visits.entry_list().sum(entry => if sites.has(entry.key) { entry.value } else { 0 })
+}
+
+// Checks an estimate of the sum of an amount over all the readers. `room` is the most that those
+// outside the sample could add, for all that the summary knows.
+fn Model.expect_sum(self, found: Estimate, room: Int, amount: fn(Reader) -> Int) {
+  known = @sampled().sum(amount)
+  expect known <= @readers.sum(amount) <= known + room
+  expect known <= found.low <= found.value <= found.high <= known + room
+  expect found.support == @sampled().count(reader => amount(reader) > 0)
+
+  is_weak = found.support < 30 or found.high - found.low > found.value
+  expect found.quality == if room == 0 { :exact } else if is_weak { :thin } else { :supported }
+}
+
+fn Model.expect_count(self, found: Estimate, room: Int, passes: fn(Reader) -> Bool) {
+  @expect_sum(found, room, reader => if passes(reader) { 1 } else { 0 })
+  scaled = min(F64(found.support) * @weight(), F64(found.support + room))
+  expect (F64(found.value) - scaled).abs() <= 0.500001
+}
+
+fn Model.expect_spread(self, spread: Spread, sites: [Text]) {
+  unsampled = @unsampled().sum(reader => reader.visits_to(sites))
+  @expect_count(spread.reach(), unsampled, reader => reader.visits_to(sites) > 0)
+  for n in [1, 2, 3, 8, 500, max(unsampled, 1), unsampled + 1] {
+    @expect_count(spread.at_least(n), unsampled / n, reader => reader.visits_to(sites) >= n)
+    @expect_count(spread.exactly(n), unsampled / n, reader => reader.visits_to(sites) == n)
+    @expect_sum(spread.removed_by_cap(n), max(unsampled - n, 0), reader => {
+      max(reader.visits_to(sites) - n, 0)
+    })
+  }
+
+  bins = spread.histogram()
+  present = Set.of(@sampled().map(reader => reader.visits_to(sites)).filter(n => n > 0))
+  expect bins.map(bin => Int(bin.visits)) == present.keys().sorted()
+  for bin in bins { expect bin.keys == spread.exactly(bin.visits) }
+}
+
+fn all_sites() -> List<Text> { List.filled_by(site_count, n => "site {n}") }
+
+test "a spread agrees with the model, over all the sources or some" (
+  seed: u64,
+  readers: Readers,
+  capacity: SmallCapacity,
+  chosen: List<u8>,  // It may be empty, name a site twice, or name one that had no visit.
+) {
+  set_time_limit(120s)
+  visits = traffic(seed, readers)
+  summary = summary_of(seed, capacity, visits)
+  model = model_of(seed, capacity, visits)
+  model.expect_spread(summary.spread(), all_sites())
+
+  sites = chosen.map(n => "site {n % (site_count + 1)}")
+  model.expect_spread(summary.spread_within(sites), sites)
+}
+
+test "each source's total and exclusive audience agree with the model" (
+  seed: u64,
+  readers: Readers,
+  capacity: SmallCapacity,
+) {
+  set_time_limit(120s)
+  visits = traffic(seed, readers)
+  summary = summary_of(seed, capacity, visits)
+  model = model_of(seed, capacity, visits)
+  expect summary.visits == visits.sum(visit => visit.times)
+  expect summary.sources() == Set.of(visits.map(visit => visit.site)).keys().sorted()
+
+  for site in all_sites() + ["unvisited"] {
+    expect summary.visits_to(site) == model.readers.sum(reader => reader.visits_to([site]))
+    unsampled = model.unsampled().sum(reader => reader.visits_to([site]))
+    model.expect_count(summary.exclusive_audience(site), unsampled, reader => {
+      reader.visits.keys() == [site]
+    })
+  }
+}
+
+// The sample is kept in blocks of a few hundred keys, whose edges depend on the order of the
+// visits.
+test "a sample of thousands of keys is the same however it was put together" {
+  set_time_limit(120s)
+  capacity = each(1500, 4000, 5000)
+  visits = traffic(1, 4000)
+  summary = summary_of(1, capacity, visits)
+  model_of(1, capacity, visits).expect_spread(summary.spread(), all_sites())
+
+  var backward = Summary(1, capacity)
+  add_all(edit backward, visits.reversed())
+  expect summary.to_bytes() == backward.to_bytes()
+  expect summary == backward
+}
