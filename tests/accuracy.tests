@@ -56,3 +56,30 @@ test "estimates are centered on the truth, and their ranges hold it" {
     readers - readers.ceil_div(3),
   )
 }
+
+// The other site has most of the visits and a crawler, none of which may reach these estimates.
+test "estimates within one source are centered on the truth for that source" {
+  set_time_limit(120s)
+  audience = each(Audience.all)
+  truth = List.filled_by(readers, reader => visits_of(audience, reader))
+  spreads = List.filled_by(seeds, seed => {
+    beside_a_busier_site(truth, u64(seed)).spread_within(["news"]) catch e { panic("{e}") }
+  })
+
+  expect_calibrated(spreads.map(spread => spread.reach()), readers)
+  expect_calibrated(spreads.map(spread => spread.exactly(1)), truth.count(n => n == 1))
+  expect_calibrated(spreads.map(spread => spread.at_least(3)), truth.count(n => n >= 3))
+  for cap in [1, 2] {
+    removed = truth.sum(n => max(n - cap, 0))
+    expect_calibrated(spreads.map(spread => spread.removed_by_cap(cap)), removed)
+  }
+}
+
+// Half of the news readers also come to sport, and so do some others.
+fn beside_a_busier_site(news_visits: [Int], seed: u64) -> Summary {
+  var summary = Summary(seed, 2 * capacity)
+  for reader, visits in news_visits { summary.add(u64(reader).le_bytes(), "news", visits) }
+  for reader in 0..2 * readers by 2 { summary.add(u64(reader).le_bytes(), "sport", 40) }
+  summary.add("crawler", "sport", 1_000_000)
+  summary
+}
