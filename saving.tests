@@ -42,6 +42,9 @@ test "bytes that were cut short or had a bit flipped are refused" {
   }
 }
 
+// The checksum of nothing is zero, so this one would otherwise pass.
+test "four zero bytes are damaged" { expect Summary.from_bytes([0, 0, 0, 0]) fails :damaged }
+
 test "intact bytes that hold something else are refused" {
   var other = bytes.encode([1, 2, 3])
   other.put_le32(crc.crc32(0, other))
@@ -57,6 +60,7 @@ test "counts that no stream could give are refused" {
     Saved { ..valid, capacity: 1 },  // It's over its capacity.
     Saved { ..valid, capacity: 3 },  // It discarded a key while it had room.
     Saved { ..valid, cutoff: 20 },  // It holds a key that it discarded.
+    Saved { ..valid, capacity: 1, cutoff: 20 },  // It does so, and is full without that key.
     Saved { ..valid, cutoff: hash_space },  // It lost visits, but discarded no key.
     Saved { ..valid, sources: [SavedSource { ..news, visits: 5 }] },  // It's the other way round.
     Saved { ..valid, sources: [SavedSource { ..news, visits: 4 }] },
