@@ -27,10 +27,15 @@ pub type Estimate {
   claim 0 <= @low <= @value <= @high
   claim if @quality == :exact { @low == @high }
   claim if @quality == :supported { @support >= 30 and @high - @low <= @value }
+  claim if @quality == :thin { @support < 30 or @high - @low > @value }
 
 Estimate is Equal
 
-pub fn Estimate.is_thin(self) -> Bool { @quality == :thin }
+pub fn Estimate.is_thin(self) -> Bool {
+  claim result == (@quality != :exact and (@support < 30 or @high - @low > @value))
+
+  @quality == :thin
+}
 
 // The flag is part of the text, so that a report can't lose it by accident.
 pub Estimate is Shown {
@@ -50,9 +55,7 @@ pub data Guess { value: i128, low: F64, high: F64 }
 
 // Estimates how many keys pass a test. `room` is the most that could do so outside the sample.
 pub fn of_keys(sampled: Count, room: Count, cutoff: Cutoff) -> Estimate {
-  claim result.value == sampled + min(scaled_to_rest(sampled, cutoff), room)
-  claim result.support == sampled and result.high <= sampled + room
-  claim (result.quality == :exact) == (room == 0)
+  claim scales_up(result, sampled, room, cutoff)
 
   combine(sampled, guess_rest(sampled, F64(sampled), 1, cutoff), room, support: sampled)
 }
@@ -62,7 +65,6 @@ pub fn combine(known: Count, guess: Guess, room: Count, support: Count) -> Estim
   claim result.value == known + max(0, min(guess.value, room)) and result.support == support
   claim known <= result.low and result.high <= known + room
   claim (result.quality == :exact) == (room == 0)
-  claim if result.quality == :thin { support < 30 or result.high - result.low > result.value }
 
   rest = Int(max(0, min(guess.value, i128(room))))
   value = known + rest
@@ -98,6 +100,15 @@ pub fn scale_to_rest(sum: Count, cutoff: Cutoff) -> i128 {
   claim result == scaled_to_rest(sum, cutoff) and result >= 0
 
   (i128(sum) * i128(hash_space - cutoff) + i128(cutoff / 2)) / i128(cutoff)
+}
+
+// The estimate is of a number of keys, of which these are in the sample and at most `room` aren't.
+pub spec fn scales_up(estimate: Estimate, sampled: Int, room: Int, cutoff: Cutoff) -> Bool {
+  estimate.value == sampled + min(scaled_to_rest(sampled, cutoff), room)
+    and estimate.support == sampled
+    and sampled <= estimate.low
+    and estimate.high <= sampled + room
+    and (estimate.quality == :exact) == (room == 0)
 }
 
 pub spec fn scaled_to_rest(sum: Int, cutoff: Cutoff) -> Int {

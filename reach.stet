@@ -11,8 +11,8 @@ part saving
 import bytes { Bytes }
 import crc
 import siphash
-import ./estimate { Count }
-import ./sample { Counts, Cutoff, Hash, Sample, add_counts, hash_space }
+import ./estimate { Count, scales_up }
+import ./sample { Counts, Cutoff, Hash, Sample, add_counts, count_of, hash_space }
 import ./spread
 
 pub type Estimate = estimate.Estimate
@@ -124,20 +124,41 @@ pub fn Summary.counts_of(self, key: [u8]) -> Map<Text, Int>? {
 
 // How often keys came, counting each key's visits to all the sources together.
 pub fn Summary.spread(self) -> Spread {
-  claim result.all_visits() == @visits
+  claim result.all_visits() == @visits and result.cutoff == @sample.cutoff
+  claim is_permutation(
+    result.sampled,
+    @sample.keys.entries().map(entry => sample.total_of(entry.value)),
+  )
 
   sampled = @sample.keys.iter().map((_, counts) => Count(counts.values().sum()))
+  prove identical(sampled, @sample.keys.entries().map(entry => sample.total_of(entry.value)))
   spread.of(sampled, @visits, @sample.cutoff)
 }
 
 // How often keys came to these sources, leaving out their visits to any other.
 pub fn Summary.spread_within(self, sources: [Text]) -> Spread {
+  claim result.all_visits() == sample.total_within(@visits_by_source, sources)
+  claim result.cutoff == @sample.cutoff
+  claim is_permutation(
+    result.sampled,
+    @sample.keys.entries()
+      .map(entry => sample.total_within(entry.value, sources))
+      .filter(n => n > 0),
+  )
+
   chosen = Set.of(sources)
   sampled = @sample.keys.iter().map((_, counts) => visits_within(counts, chosen))
+  prove identical(
+    sampled,
+    @sample.keys.entries().map(entry => sample.total_within(entry.value, sources)),
+  )
   spread.of(sampled.filter(n => n > 0), visits_within(@visits_by_source, chosen), @sample.cutoff)
 }
 
 fn visits_within(counts: Counts, sources: Set<Text>) -> Count {
+  claim result
+    == counts.entry_list().sum(entry => if sources.has(entry.key) { entry.value } else { 0 })
+
   var total = 0
   for source, visits in counts {
     if sources.has(source) { total += visits }
@@ -148,8 +169,25 @@ fn visits_within(counts: Counts, sources: Set<Text>) -> Count {
 
 // The number of keys that came to this source and to no other.
 pub fn Summary.exclusive_audience(self, source: Str) -> Estimate {
+  spec entries = @sample.keys.entries()
+
+  claim scales_up(
+    result,
+    entries.count(entry => entry.value.has(source) and entry.value.size == 1),
+    count_of(@visits_by_source, source) - entries.sum(entry => count_of(entry.value, source)),
+    @sample.cutoff,
+  )
+
   var exclusive = 0, unsampled_visits = @visits_to(source)
-  for entry in @sample.keys.iter() {
+  for at, entry in @sample.keys.iter() {
+    invariant _rest.is_valid() and not _rest.is_reversed()
+    invariant at <= entries.size and identical(_rest.entries(), entries[at..])
+    invariant exclusive
+      == entries[..at].count(done => done.value.has(source) and done.value.size == 1)
+    invariant unsampled_visits
+      == count_of(@visits_by_source, source)
+        - entries[..at].sum(done => count_of(done.value, source))
+
     visits = entry.value.get(source) else continue
     unsampled_visits -= visits
     if entry.value.size == 1 { exclusive += 1 }

@@ -189,6 +189,12 @@ pub spec fn Sample.is_after_merge(self, a: Sample, b: Sample) -> Bool {
 
 pub spec fn count_of(counts: Counts, source: Text) -> Int { counts.get(source) else 0 }
 
+pub spec fn total_of(counts: Counts) -> Int { counts.entry_list().sum(entry => entry.value) }
+
+pub spec fn total_within(counts: Counts, sources: [Text]) -> Int {
+  counts.entry_list().sum(entry => if sources.has(entry.key) { entry.value } else { 0 })
+}
+
 pub spec fn count_in(keys: Keys, hash: u64, source: Text) -> Int {
   if keys.get(hash) is some(counts) { count_of(counts, source) } else { 0 }
 }

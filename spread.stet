@@ -1,14 +1,14 @@
 // The spread of visit counts: how many keys came once, twice or many times.
 import ./estimate {
-  Count, Estimate, Guess, guess_rest, scale_to_rest, scaled_to_rest, scaling_keeps_order,
+  Count, Estimate, Guess, guess_rest, scale_to_rest, scaled_to_rest, scales_up, scaling_keeps_order,
 }
 import ./sample { Cutoff, Visits }
 
 // A snapshot, which doesn't change when its summary does.
 pub type Spread {
-  sampled: List<Count>,     // The visits of each sampled key, from fewest to most.
-  unsampled_visits: Count,  // The visits of all the other keys together.
-  cutoff: Cutoff,
+  internal readonly sampled: List<Count>,  // The visits of each sampled key, from fewest to most.
+  internal readonly unsampled_visits: Count,  // The visits of all the other keys together.
+  internal readonly cutoff: Cutoff,
 }
   claim @all_visits() <= Int.max_value()
 
@@ -17,7 +17,8 @@ pub data Bin { visits: Visits, keys: Estimate }
 
 // Takes the visits of each sampled key, and the exact number of visits by all keys.
 pub fn of(take sampled: List<Count>, visits: Count, cutoff: Cutoff) -> Spread {
-  claim result.all_visits() == visits
+  claim result.all_visits() == visits and result.cutoff == cutoff
+  claim is_permutation(result.sampled, old sampled)
 
   sampled.sort()
   Spread { unsampled_visits: visits - sampled.sum(), sampled, cutoff }
@@ -28,6 +29,7 @@ pub fn Spread.reach(self) -> Estimate { @at_least(1) }
 
 // The number of keys that came this many times or more.
 pub fn Spread.at_least(self, visits: Visits) -> Estimate {
+  claim scales_up(result, @sampled.count(n => n >= visits), @unsampled_visits / visits, @cutoff)
   claim result.high * visits <= @all_visits()
 
   proof keys_need_visits(@sampled, visits)
@@ -36,6 +38,7 @@ pub fn Spread.at_least(self, visits: Visits) -> Estimate {
 
 // The number of keys that came just this many times.
 pub fn Spread.exactly(self, visits: Visits) -> Estimate {
+  claim scales_up(result, @sampled.count(n => n == visits), @unsampled_visits / visits, @cutoff)
   claim result.high * visits <= @all_visits()
 
   proof keys_need_visits(@sampled, visits)
@@ -52,7 +55,11 @@ pub fn Spread.histogram(self) -> List<Bin> {
 // The visits that would have been removed if each key were allowed only `cap` of them.
 pub fn Spread.removed_by_cap(self, cap: Visits) -> Estimate {
   claim result.value == @removed_value(cap, @accounts_for_visits())
+  claim result.support == @sampled.count(visits => visits > cap)
+  claim @sampled.sum(visits => max(visits - cap, 0)) <= result.low
   claim result.high <= @all_visits()
+  claim (result.quality == :exact) == (@unsampled_visits <= cap)
+  claim if result.quality == :exact { result.value == @sampled.sum(visits => max(visits - cap, 0)) }
 
   kept = @sampled.sum(visits => min(visits, cap))
   removed = @sampled.sum() - kept
