@@ -1,28 +1,7 @@
 // The rules that span many calls. This file is only here for its proofs, and users can't import it.
-import ./sample { Capacity, Hash, Sample, Visits, count_in, hash_space, no_more_keys }
-
-pub data Event { hash: Hash, source: Text, visits: Visits }
-
-spec fn was_seen(stream: [Event], hash: u64) -> Bool { stream.any(event => event.hash == hash) }
-
-spec fn true_count(stream: [Event], hash: u64, source: Text) -> Int {
-  stream.sum(event => if event.hash == hash and event.source == source { event.visits } else { 0 })
-}
-
-// Every key below the cutoff is retained, with exact counts, and the cutoff is the first left out.
-pub spec fn is_sample_of(sample: Sample, stream: [Event]) -> Bool {
-  (sample.cutoff == hash_space or was_seen(stream, sample.cutoff))
-    and (every hash: u64 {
-      sample.keys.has(hash) == (hash < sample.cutoff and was_seen(stream, hash))
-    })
-    and every hash: u64 {
-      every source: Text {
-        if hash < sample.cutoff {
-          count_in(sample.keys, hash, source) == true_count(stream, hash, source)
-        }
-      }
-    }
-}
+import ./reach { Summary, hash_of }
+import ./sample { Capacity, Sample, Visits, count_in, no_more_keys }
+import ./stream { Event, is_sample_of }
 
 pub spec fn are_same(a: Sample, b: Sample) -> Bool {
   a.cutoff == b.cutoff
@@ -113,4 +92,37 @@ pub fn change_later(edit sample: Sample, stream: [Event], changes: [Change]) {
       :merge(other) => if other.capacity >= sample.capacity { sample.merge(other) }
     }
   }
+}
+
+// The same rules for a Summary, with its totals. These three can follow each other in any order.
+pub proof fn new_summary_is_exact(seed: u64, capacity: Capacity) {
+  claim Summary(seed, capacity).summarizes([])
+}
+
+pub fn add_to_summary(
+  edit summary: Summary,
+  stream: [Event],
+  key: [u8],
+  source: Str,
+  visits: Visits,
+) {
+  proved require summary.summarizes(stream)
+
+  spec event = Event { hash: hash_of(key, old summary.seed), source, visits }
+
+  claim summary.summarizes(if succeeds { stream + [event] } else { stream })
+
+  spec before = summary.sample
+  summary.add(key, source, visits)
+  proof adding_is_exact(before, stream, event, summary.sample)
+}
+
+pub fn merge_summaries(edit summary: Summary, first: [Event], other: Summary, second: [Event]) {
+  proved require summary.summarizes(first), other.summarizes(second)
+
+  claim summary.summarizes(if succeeds { first + second } else { first })
+
+  spec before = summary.sample
+  summary.merge(other)
+  proof merging_is_exact(before, first, other.sample, second, summary.sample)
 }

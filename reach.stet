@@ -12,8 +12,9 @@ import bytes { Bytes }
 import crc
 import siphash
 import ./estimate { Count, scales_up }
-import ./sample { Counts, Cutoff, Hash, Sample, add_counts, count_of, hash_space }
+import ./sample { Counts, Cutoff, Hash, Sample, add_counts, are_positive, count_of, hash_space }
 import ./spread
+import ./stream { is_sample_of, visits_to_source }
 
 pub type Estimate = estimate.Estimate
 pub type Quality = estimate.Quality
@@ -49,10 +50,10 @@ Mismatch is Shown {
 pub type Summary {
   pub readonly seed: u64,
   pub readonly visits: Int,  // Every visit is counted here, whether or not its key is sampled.
-  visits_by_source: Counts,
-  sample: Sample,
+  internal readonly visits_by_source: Counts,
+  internal readonly sample: Sample,
 }
-  claim @visits >= 0
+  claim @visits >= 0 and are_positive(@visits_by_source)
 
 Summary is Equal
 
@@ -73,6 +74,12 @@ pub fn Summary.add(edit self, key: [u8], source: Str, visits: Visits = 1) fails 
     @sample.is_after_add(old @sample, hash_of(key, @seed), source, visits)
   }
 
+  claim if succeeds {
+    every name: Text {
+      @visits_to(name) == (old self).visits_to(name) + if name == source { visits } else { 0 }
+    }
+  }
+
   @visits = @visits.checked_add(visits) else fail TooManyVisits {}
   @visits_by_source.get_or_insert(source, 0) += visits
   @sample.add(hash_of(key, @seed), source, visits)
@@ -88,6 +95,11 @@ pub fn Summary.merge(edit self, other: Summary) fails Mismatch | TooManyVisits {
   claim if fails { identical(self, old self) }
   claim if succeeds { @seed == old @seed and @visits == old @visits + other.visits }
   claim if succeeds { @sample.is_after_merge(old @sample, other.sample) }
+  claim if succeeds {
+    every name: Text {
+      @visits_to(name) == (old self).visits_to(name) + other.visits_to(name)
+    }
+  }
 
   if other.seed != @seed { fail Mismatch.different_seed }
   if other.capacity() < @capacity() { fail Mismatch.smaller_capacity }
@@ -102,7 +114,12 @@ pub fn Summary.capacity(self) -> Capacity { @sample.capacity }
 pub fn Summary.retained(self) -> Int { @sample.keys.size }
 
 // The sources that have had a visit, sorted by name.
-pub fn Summary.sources(self) -> List<Text> { @visits_by_source.keys().sorted() }
+pub fn Summary.sources(self) -> List<Text> {
+  claim every name: Text { result.has(name) == (@visits_to(name) > 0) }
+  claim result.all_distinct(name => name)
+
+  @visits_by_source.keys().sorted()
+}
 
 // The exact number of visits to a source, by all keys.
 pub fn Summary.visits_to(self, source: Str) -> Int { @visits_by_source.get(source) else 0 }
@@ -197,8 +214,17 @@ pub fn Summary.exclusive_audience(self, source: Str) -> Estimate {
 }
 
 // Summaries from different versions of this package only merge correctly if this never changes.
-fn hash_of(key: [u8], seed: u64) -> Hash {
+internal fn hash_of(key: [u8], seed: u64) -> Hash {
   var secret = [u8(0); 16]
   secret.store_le64(0, seed)
   siphash.siphash(secret, key) >> 1
+}
+
+// The summary holds just what reading this stream gives: its sample, and its exact totals.
+internal spec fn Summary.summarizes(self, events: [stream.Event]) -> Bool {
+  is_sample_of(@sample, events)
+    and @visits == events.sum(event => event.visits)
+    and every source: Text {
+      count_of(@visits_by_source, source) == visits_to_source(events, source)
+    }
 }

@@ -27,6 +27,7 @@ pub type Sample {
   claim every hash: u64 {
     if @keys.has(hash) { hash < @cutoff }
   }
+  claim has_no_zeros(@keys)
 
   // It's never over its capacity, and discards nothing while it has room.
   claim @keys.size <= @capacity
@@ -68,9 +69,9 @@ pub fn Sample.merge(edit self, other: Sample) {
 }
 
 fn add_keys_below(edit keys: Keys, more: Keys, cutoff: Cutoff) {
-  proved require keys.is_valid(), more.is_valid()
+  proved require keys.is_valid(), more.is_valid(), has_no_zeros(keys), has_no_zeros(more)
 
-  claim keys.is_valid()
+  claim keys.is_valid() and has_no_zeros(keys)
   claim every hash: u64 {
     keys.has(hash) == ((old keys).has(hash) or (hash < cutoff and more.has(hash)))
   }
@@ -86,6 +87,7 @@ fn add_keys_below(edit keys: Keys, more: Keys, cutoff: Cutoff) {
 
   for at, entry in more.iter() {
     invariant keys.is_valid() and _rest.is_valid() and not _rest.is_reversed()
+    invariant has_no_zeros(keys)
     invariant at <= more.size and identical(_rest.entries(), more.entries()[at..])
     invariant every hash: u64 {
       keys.has(hash)
@@ -114,6 +116,7 @@ fn add_keys_below(edit keys: Keys, more: Keys, cutoff: Cutoff) {
 }
 
 pub fn add_counts(edit counts: Counts, more: Counts) {
+  claim if are_positive(old counts) and are_positive(more) { are_positive(counts) }
   claim every source: Text {
     count_of(counts, source) == count_of(old counts, source) + count_of(more, source)
   }
@@ -188,6 +191,18 @@ pub spec fn Sample.is_after_merge(self, a: Sample, b: Sample) -> Bool {
 }
 
 pub spec fn count_of(counts: Counts, source: Text) -> Int { counts.get(source) else 0 }
+
+pub spec fn are_positive(counts: Counts) -> Bool {
+  every source: Text {
+    if counts.has(source) { count_of(counts, source) >= 1 }
+  }
+}
+
+spec fn has_no_zeros(keys: Keys) -> Bool {
+  every hash: u64 {
+    if keys.get(hash) is some(counts) { are_positive(counts) }
+  }
+}
 
 pub spec fn total_of(counts: Counts) -> Int { counts.entry_list().sum(entry => entry.value) }
 
