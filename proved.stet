@@ -1,7 +1,13 @@
 // The rules that span many calls. This file is only here for its proofs, and users can't import it.
-import ./reach { Summary, hash_of }
-import ./sample { Capacity, Sample, Visits, count_in, no_more_keys }
-import ./stream { Event, is_sample_of }
+part proofs/counting, proofs/spreads
+
+import ./reach { Estimate, Summary, hash_of }
+import ./sample {
+  Capacity, Counts, Sample, Visits, are_positive, count_in, count_of, hash_space, no_more_keys,
+  total_of, total_within,
+}
+import ./spread { Spread }
+import ./stream { Event, is_sample_of, true_count, visits_by_key, visits_to_source, was_seen }
 
 pub spec fn are_same(a: Sample, b: Sample) -> Bool {
   a.cutoff == b.cutoff

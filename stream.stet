@@ -9,6 +9,10 @@ pub spec fn true_count(stream: [Event], hash: u64, source: Text) -> Int {
   stream.sum(event => if event.hash == hash and event.source == source { event.visits } else { 0 })
 }
 
+pub spec fn visits_by_key(stream: [Event], hash: u64) -> Int {
+  stream.sum(event => if event.hash == hash { event.visits } else { 0 })
+}
+
 pub spec fn visits_to_source(stream: [Event], source: Text) -> Int {
   stream.sum(event => if event.source == source { event.visits } else { 0 })
 }
