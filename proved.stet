@@ -1,6 +1,7 @@
 // The rules that span many calls. This file is only here for its proofs, and users can't import it.
-part proofs/counting, proofs/spreads
+part proofs/audiences, proofs/counting, proofs/spreads
 
+import ./estimate { scales_up }
 import ./reach { Estimate, Summary, hash_of }
 import ./sample {
   Capacity, Counts, Sample, Visits, are_positive, count_in, count_of, hash_space, no_more_keys,

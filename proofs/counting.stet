@@ -93,3 +93,32 @@ proof fn entry_is_exact(sample: Sample, stream: [Event], hash: u64, counts: Coun
     count_in(sample.keys, hash, source) == true_count(stream, hash, source)
   }
 }
+
+// A source's visits are those that the sample holds, and those of the keys outside it.
+proof fn source_adds_up(sample: Sample, stream: [Event], keys: [u64], source: Text) {
+  require is_sample_of(sample, stream), are_keys_of(keys, stream)
+
+  claim visits_to_source(stream, source) == keys.sum(key => true_count(stream, key, source))
+  claim sample.keys.entries().sum(entry => count_of(entry.value, source))
+    == keys.sum(key => if key < sample.cutoff { true_count(stream, key, source) } else { 0 })
+
+  spec entries = sample.keys.entries()
+  prove every event in stream { was_seen(stream, event.hash) }
+  sum_by_group(
+    stream,
+    keys,
+    event => event.hash,
+    event => if event.source == source { event.visits } else { 0 },
+  )
+  sample_has_first_keys(sample, stream, keys)
+  prove every entry in entries {
+    count_in(sample.keys, entry.key, source) == true_count(stream, entry.key, source)
+  }
+
+  prove every entry in entries {
+    count_of(entry.value, source) == true_count(stream, entry.key, source)
+  }
+
+  prove entries.sum(entry => count_of(entry.value, source))
+    == entries.map(entry => entry.key).sum(key => true_count(stream, key, source))
+}
