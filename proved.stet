@@ -8,7 +8,9 @@ import ./sample {
   total_of, total_within,
 }
 import ./spread { Spread }
-import ./stream { Event, is_sample_of, true_count, visits_by_key, visits_to_source, was_seen }
+import ./stream {
+  Event, adding_is_exact, is_sample_of, true_count, visits_by_key, visits_to_source, was_seen,
+}
 
 pub spec fn are_same(a: Sample, b: Sample) -> Bool {
   a.cutoff == b.cutoff
@@ -20,14 +22,7 @@ pub spec fn are_same(a: Sample, b: Sample) -> Bool {
     }
 }
 
-// A retained key's counts are exact. This law and the next can follow each other in any order.
-pub proof fn adding_is_exact(before: Sample, stream: [Event], event: Event, after: Sample) {
-  require is_sample_of(before, stream)
-  require after.is_after_add(before, event.hash, event.source, event.visits)
-
-  claim is_sample_of(after, stream + [event])
-}
-
+// This law and `adding_is_exact` can follow each other in any order.
 pub proof fn merging_is_exact(
   a: Sample,
   first: [Event],

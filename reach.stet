@@ -14,7 +14,7 @@ import siphash
 import ./estimate { Count, scales_up }
 import ./sample { Counts, Cutoff, Hash, Sample, add_counts, are_positive, count_of, hash_space }
 import ./spread
-import ./stream { is_sample_of, visits_to_source }
+import ./stream { adding_is_exact, is_sample_of, visits_to_source }
 
 pub type Estimate = estimate.Estimate
 pub type Quality = estimate.Quality

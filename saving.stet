@@ -13,10 +13,15 @@ Unreadable is Shown {
   }
 }
 
-data Saved is Bytes { seed: u64, capacity: Capacity, cutoff: Cutoff, sources: List<SavedSource> }
+internal data Saved is Bytes {
+  seed: u64,
+  capacity: Capacity,
+  cutoff: Cutoff,
+  sources: List<SavedSource>,
+}
 
 // `visits` is by all keys, and `sampled` has those of each hash in the sample.
-data SavedSource { name: Text, visits: Visits, sampled: List<(Hash, Visits)> }
+internal data SavedSource { name: Text, visits: Visits, sampled: List<(Hash, Visits)> }
 
 const checksum_size = 4
 
@@ -40,7 +45,17 @@ pub fn Summary.to_bytes(self) -> List<u8> {
 
 // Reads what `to_bytes` wrote. The summary can then be added to and merged like any other.
 pub fn Summary.from_bytes(encoded: [u8]) -> Summary fails Unreadable {
-  restore(decode(encoded)) else fail Unreadable.inconsistent
+  // Whoever wrote the bytes, what's loaded is the summary of some stream.
+  claim if succeeds {
+    decode(encoded) returns saved and result.summarizes(events_of(saved.sources, saved.cutoff))
+  }
+
+  saved = decode(encoded)
+  summary = restore(saved) else fail Unreadable.inconsistent
+
+  // It ends at another cutoff if it has too many keys, or discarded one while it had room.
+  if summary.sample.cutoff != saved.cutoff { fail Unreadable.inconsistent }
+  summary
 }
 
 // Without a checksum, one flipped bit would read as a different count.
@@ -57,27 +72,119 @@ fn decode(encoded: [u8]) -> Saved {
 }
 
 // Replays the saved visits, so that a summary from outside keeps the same rules as any other.
-// Returns none unless some stream could have given these counts.
-fn restore(saved: Saved) -> Summary? {
-  var summary = Summary(saved.seed, saved.capacity), has_unsampled_visits = false
-  for source in saved.sources {
-    if summary.visits_by_source.put(source.name, source.visits) is not none { return none }
-    summary.visits = try summary.visits.checked_add(source.visits)
-
-    var unsampled: Int = source.visits
-    for (hash, visits) in source.sampled {
-      if hash >= saved.cutoff or visits > unsampled { return none }
-      unsampled -= visits
-      summary.sample.add(hash, source.name, visits)
-    }
-
-    if unsampled > 0 { has_unsampled_visits = true }
+// Returns none if the totals contradict the counts.
+internal fn restore(saved: Saved) -> Summary? {
+  claim (result is not none) == saved.adds_up()
+  claim if result is some(summary) {
+    summary.seed == saved.seed
+      and summary.capacity() == saved.capacity
+      and summary.summarizes(events_of(saved.sources, saved.cutoff))
   }
 
-  // Some key had the cutoff as its hash, and didn't fit. If the sample is full, as it should be,
-  // then replaying that key discards it again.
-  if saved.cutoff < hash_space { summary.sample.add(saved.cutoff, "", 1) }
-  if summary.sample.cutoff != saved.cutoff { return none }
-  if has_unsampled_visits != (saved.cutoff < hash_space) { return none }
+  var summary = Summary(saved.seed, saved.capacity)
+  for at, source in saved.sources {
+    invariant summary.seed == saved.seed and summary.capacity() == saved.capacity
+    invariant summary.summarizes(events_of(saved.sources[..at], saved.cutoff))
+    invariant summary.visits == saved.sources[..at].sum(done => done.visits)
+    invariant every name: Text {
+      summary.visits_by_source.has(name) == saved.sources[..at].any(done => done.name == name)
+    }
+
+    invariant saved.sources[..at].all_distinct(done => done.name)
+    invariant every done in saved.sources[..at] { done.adds_up(saved.cutoff) }
+
+    spec before = events_of(saved.sources[..at], saved.cutoff)
+    prove events_of(saved.sources[..at + 1], saved.cutoff) == before + source.events(saved.cutoff)
+    if summary.visits_by_source.put(source.name, source.visits) is not none { return none }
+    summary.visits = try summary.visits.checked_add(source.visits)
+    if not replay(edit summary.sample, source, saved.cutoff, proof_only(before)) { return none }
+    proof events_add_up(source, saved.cutoff)
+  }
+
   summary
+}
+
+// Adds one source's visits to the sample. Returns false if they don't add up.
+fn replay(
+  edit into: Sample,
+  source: SavedSource,
+  cutoff: Cutoff,
+  before: ProofOnly<List<stream.Event>>,
+) -> Bool {
+  proved require is_sample_of(into, before)
+
+  claim result == source.adds_up(cutoff) and into.capacity == old into.capacity
+  claim if result { is_sample_of(into, before + source.events(cutoff)) }
+
+  var unsampled: Int = source.visits
+  for at, (hash, visits) in source.sampled {
+    invariant into.capacity == old into.capacity
+    invariant 0 <= unsampled == source.visits - source.sampled[..at].sum(pair => pair.1)
+    invariant every pair in source.sampled[..at] { pair.0 < cutoff }
+    invariant is_sample_of(into, before + source.sampled_events()[..at])
+
+    if hash >= cutoff or visits > unsampled { return false }
+    unsampled -= visits
+    spec earlier = into
+    into.add(hash, source.name, visits)
+    proof adding_is_exact(
+      earlier,
+      before + source.sampled_events()[..at],
+      source.sampled_events()[at],
+      into,
+    )
+  }
+
+  // Some key had the cutoff as its hash, and didn't fit. It stands in for all those that didn't.
+  if unsampled == 0 { return true }
+  if cutoff == hash_space { return false }
+  spec earlier = into
+  into.add(cutoff, source.name, unsampled)
+  proof adding_is_exact(
+    earlier,
+    before + source.sampled_events(),
+    stream.Event { hash: cutoff, source: source.name, visits: unsampled },
+    into,
+  )
+  true
+}
+
+// The claims are written in terms of these definitions, which are never compiled.
+
+internal spec fn Saved.adds_up(self) -> Bool {
+  @sources.all_distinct(source => source.name)
+    and @sources.sum(source => source.visits) <= Int.max_value()
+    and every source in @sources { source.adds_up(@cutoff) }
+}
+
+// Its sampled keys are below the cutoff, and it only has other visits if a key was discarded.
+internal spec fn SavedSource.adds_up(self, cutoff: Cutoff) -> Bool {
+  (every pair in @sampled { pair.0 < cutoff })
+    and (@unsampled() == 0 or (@unsampled() > 0 and cutoff < hash_space))
+}
+
+internal spec fn SavedSource.unsampled(self) -> Int { @visits - @sampled.sum(pair => pair.1) }
+
+// The stream that loading replays.
+internal spec fn events_of(sources: [SavedSource], cutoff: Cutoff) -> [stream.Event] {
+  sources.flat_map(source => source.events(cutoff))
+}
+
+internal spec fn SavedSource.events(self, cutoff: Cutoff) -> [stream.Event] {
+  if @unsampled() <= 0 or cutoff == hash_space { return @sampled_events() }
+  @sampled_events() + [stream.Event { hash: cutoff, source: @name, visits: @unsampled() }]
+}
+
+internal spec fn SavedSource.sampled_events(self) -> [stream.Event] {
+  @sampled.map(pair => stream.Event { hash: pair.0, source: @name, visits: pair.1 })
+}
+
+internal proof fn events_add_up(source: SavedSource, cutoff: Cutoff) {
+  require source.adds_up(cutoff)
+
+  claim source.events(cutoff).sum(event => event.visits) == source.visits
+  claim every name: Text {
+    visits_to_source(source.events(cutoff), name)
+      == if name == source.name { Int(source.visits) } else { 0 }
+  }
 }

@@ -31,3 +31,11 @@ pub spec fn is_sample_of(sample: Sample, stream: [Event]) -> Bool {
       }
     }
 }
+
+// A retained key's counts are exact.
+pub proof fn adding_is_exact(before: Sample, stream: [Event], event: Event, after: Sample) {
+  require is_sample_of(before, stream)
+  require after.is_after_add(before, event.hash, event.source, event.visits)
+
+  claim is_sample_of(after, stream + [event])
+}
