@@ -11,6 +11,7 @@ part saving
 import bytes { Bytes }
 import crc
 import siphash
+import sorted
 import ./estimate { Count, scales_up }
 import ./sample { Counts, Cutoff, Hash, Sample, add_counts, are_positive, count_of, hash_space }
 import ./spread

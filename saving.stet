@@ -26,21 +26,52 @@ internal data SavedSource { name: Text, visits: Visits, sampled: List<(Hash, Vis
 const checksum_size = 4
 
 // Equal summaries give the same bytes, in whatever order they were read and merged.
-pub fn Summary.to_bytes(self) -> List<u8> {
+pub fn Summary.to_bytes(self) -> List<u8> { encode(@to_saved()) }
+
+internal fn Summary.to_saved(self) -> Saved {
+  claim result.is_form_of(self)
+
+  spec entries = @sample.keys.entries()
   var sources = Map.of(@sources(), name => {
     (name, SavedSource { name, visits: @visits_to(name), sampled: [] })
   })
 
-  for (hash, counts) in @sample.keys.pairs() {
-    for name, visits in counts { sources[name].sampled.push((hash, visits)) }
+  for at, entry in @sample.keys.iter() {
+    invariant _rest.is_valid() and not _rest.is_reversed()
+    invariant at <= entries.size and identical(_rest.entries(), entries[at..])
+    invariant every name: Text { sources.has(name) == @visits_by_source.has(name) }
+    invariant every name, source in sources {
+      source.name == name
+        and source.visits == count_of(@visits_by_source, name)
+        and source.lists(entries[..at])
+    }
+
+    list_key(edit sources, entry.key, entry.value)
   }
 
-  encode(Saved {
-    seed: @seed,
-    capacity: @capacity(),
-    cutoff: @sample.cutoff,
-    sources: sources.values(),
-  })
+  Saved { seed: @seed, capacity: @capacity(), cutoff: @sample.cutoff, sources: sources.values() }
+}
+
+// Adds a key to the list of each source that it came to.
+fn list_key(edit sources: Map<Text, SavedSource>, hash: Hash, counts: Counts) {
+  claim every name: Text { sources.has(name) == (old sources).has(name) }
+  claim every name, source in sources {
+    (old sources).get(name) is some(was) and source.is_after_listing(was, hash, counts.get(name))
+  }
+
+  for name, visits in counts {
+    invariant every other: Text { sources.has(other) == (old sources).has(other) }
+    invariant every other, source in sources {
+      (old sources).get(other) is some(was)
+        and source.is_after_listing(
+          was,
+          hash,
+          if _rest.has(other) { none } else { counts.get(other) },
+        )
+    }
+
+    sources[name].sampled.push((hash, visits))
+  }
 }
 
 // Reads what `to_bytes` wrote. The summary can then be added to and merged like any other.
@@ -60,12 +91,18 @@ pub fn Summary.from_bytes(encoded: [u8]) -> Summary fails Unreadable {
 
 // Without a checksum, one flipped bit would read as a different count.
 fn encode(saved: Saved) -> List<u8> {
+  claim is_encoding(result, saved)
+
   var encoded = bytes.encode(saved)
   encoded.put_le32(crc.crc32(0, encoded))
   encoded
 }
 
 fn decode(encoded: [u8]) -> Saved {
+  claim every saved: Saved {
+    if is_encoding(encoded, saved) { succeeds and identical(result, saved) }
+  }
+
   end = encoded.size - checksum_size
   if end < 1 or encoded.le32(end) != crc.crc32(0, encoded[..end]) { fail Unreadable.damaged }
   bytes.try_decode<Saved>(encoded[..end]) else fail Unreadable.unknown_format
@@ -150,6 +187,42 @@ fn replay(
 }
 
 // The claims are written in terms of these definitions, which are never compiled.
+
+spec fn is_encoding(encoded: [u8], saved: Saved) -> Bool {
+  end = encoded.size - checksum_size
+  end >= 1
+    and bytes.spells(encoded[..end], saved)
+    and encoded.le32(end) == crc.crc32_of(0, encoded[..end])
+}
+
+internal spec fn Saved.is_form_of(self, summary: Summary) -> Bool {
+  @seed == summary.seed
+    and @capacity == summary.sample.capacity
+    and @cutoff == summary.sample.cutoff
+    and @sources.all_distinct(source => source.name)
+    and (every name: Text {
+      @sources.any(source => source.name == name) == summary.visits_by_source.has(name)
+    })
+    and every source in @sources {
+      source.visits == count_of(summary.visits_by_source, source.name)
+        and source.lists(summary.sample.keys.entries())
+    }
+}
+
+// It has each of these keys that came to it, with its count, and no others.
+internal spec fn SavedSource.lists(self, entries: [sorted.Entry<u64, Counts>]) -> Bool {
+  @sampled.map(pair => (u64(pair.0), Int(pair.1)))
+    == entries
+      .filter(entry => entry.value.has(@name))
+      .map(entry => (entry.key, count_of(entry.value, @name)))
+}
+
+spec fn SavedSource.is_after_listing(self, before: SavedSource, hash: u64, count: Int?) -> Bool {
+  @name == before.name
+    and @visits == before.visits
+    and @sampled
+      == if count is some(visits) { before.sampled + [(hash, visits)] } else { before.sampled }
+}
 
 internal spec fn Saved.adds_up(self) -> Bool {
   @sources.all_distinct(source => source.name)
