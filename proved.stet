@@ -1,8 +1,9 @@
 // The rules that span many calls. This file is only here for its proofs, and users can't import it.
-part proofs/audiences, proofs/counting, proofs/spreads
+part proofs/audiences, proofs/counting, proofs/spreads, proofs/travel
 
+import sorted
 import ./estimate { scales_up }
-import ./reach { Estimate, Summary, hash_of }
+import ./reach { Estimate, Saved, SavedSource, Summary, events_add_up, events_of, hash_of, restore }
 import ./sample {
   Capacity, Counts, Sample, Visits, are_positive, count_in, count_of, hash_space, no_more_keys,
   total_of, total_within,
