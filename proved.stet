@@ -8,7 +8,7 @@ import ./sample {
   Capacity, Counts, Sample, Visits, are_positive, count_in, count_of, hash_space, no_more_keys,
   total_of, total_within,
 }
-import ./spread { Spread }
+import ./spread { Bin, Spread }
 import ./stream {
   Event, adding_is_exact, is_sample_of, true_count, visits_by_key, visits_to_source, was_seen,
 }

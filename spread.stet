@@ -10,6 +10,7 @@ pub type Spread {
   internal readonly unsampled_visits: Count,  // The visits of all the other keys together.
   internal readonly cutoff: Cutoff,
 }
+  claim is_ascending(@sampled)
   claim @all_visits() <= Int.max_value()
 
 // The keys that came exactly this many times.
@@ -47,6 +48,27 @@ pub fn Spread.exactly(self, visits: Visits) -> Estimate {
 
 // One bin for each number of visits that a sampled key has, from fewest to most.
 pub fn Spread.histogram(self) -> List<Bin> {
+  claim every bin in result {
+    scales_up(
+      bin.keys,
+      @sampled.count(n => n == bin.visits),
+      @unsampled_visits / bin.visits,
+      @cutoff,
+    )
+  }
+
+  claim every visits in @sampled { result.any(bin => Int(bin.visits) == Int(visits)) }
+  claim every bin in result {
+    bin.keys.support > 0 and bin.keys.high * bin.visits <= @all_visits()
+  }
+
+  claim result.strictly_sorted((a, b) => a.visits < b.visits)
+
+  proof runs_are_whole(@sampled)
+  prove every visits: Visits { @sampled.count(n => n == visits) * visits <= @sampled.sum() } by {
+    keys_need_visits(@sampled, visits)
+  }
+
   @sampled.chunks_by(visits => visits).map(keys => {
     Bin { visits: keys[0], keys: @keys_with(keys[0], keys.size) }
   })
@@ -115,6 +137,46 @@ spec fn Spread.removed_value(self, cap: Int, is_accounted_for: Bool) -> Int {
   }
 
   removed + max(0, min(rest, @unsampled_visits - cap))
+}
+
+spec fn is_ascending(sampled: [Count]) -> Bool {
+  every j in 0..sampled.size {
+    every i in 0..j { sampled[i] <= sampled[j] }
+  }
+}
+
+// In a sorted list, a run has all the items that equal its first.
+proof fn runs_are_whole(sampled: [Count]) {
+  require is_ascending(sampled)
+  decreases sampled.size
+
+  spec runs = sampled.chunks_by(visits => visits)
+
+  claim every run in runs {
+    sampled.has(run[0]) and run.size == sampled.count(n => n == run[0])
+  }
+
+  claim every visits in sampled { runs.any(run => run[0] == visits) }
+  claim runs.strictly_sorted((a, b) => a.first() is some(x) and b.first() is some(y) and x < y)
+
+  if sampled.size > 0 {
+    spec end = runs[0].size
+    spec rest = sampled[end..]
+    prove identical(runs, [sampled[..end]] + rest.chunks_by(visits => visits))
+    prove every n in sampled[..end] { n == sampled[0] }
+    prove end == sampled.size or sampled[end] != sampled[0]
+    prove every n in rest { n > sampled[0] }
+    runs_are_whole(rest)
+    prove every value: Int {
+      sampled.count(n => Int(n) == value)
+        == rest.count(n => Int(n) == value) + if value == sampled[0] { end } else { 0 }
+    }
+
+    prove sampled.count(n => n == sampled[0]) == end
+    prove every run in rest.chunks_by(visits => visits) {
+      run[0] > sampled[0] and run.size == sampled.count(n => n == run[0])
+    }
+  }
 }
 
 proof fn keys_need_visits(sampled: [Count], visits: Visits) {

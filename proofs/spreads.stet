@@ -102,6 +102,33 @@ pub proof fn spread_within_is_true(
   }
 }
 
+pub proof fn reach_is_honest(spread: Spread, stream: [Event], keys: [u64]) {
+  require is_spread_of(spread, stream, keys)
+
+  claim is_honest(spread.reach(), keys, spread.cutoff, key => if visits_by_key(stream, key) >= 1 {
+    1
+  } else {
+    0
+  })
+
+  at_least_is_honest(spread, stream, keys, 1)
+}
+
+pub proof fn histogram_is_honest(spread: Spread, stream: [Event], keys: [u64], bin: Bin) {
+  require is_spread_of(spread, stream, keys)
+
+  claim if spread.histogram() returns bins and bins.has(bin) {
+    is_honest(bin.keys, keys, spread.cutoff, key => if visits_by_key(stream, key) == bin.visits {
+      1
+    } else {
+      0
+    })
+  }
+
+  sampled_sum_is_true(spread, stream, keys, visits => if visits == bin.visits { 1 } else { 0 })
+  no_key_exceeds_the_rest(spread, stream, keys)
+}
+
 pub proof fn at_least_is_honest(spread: Spread, stream: [Event], keys: [u64], n: Visits) {
   require is_spread_of(spread, stream, keys)
 
