@@ -109,6 +109,9 @@ fn add_keys_below(edit keys: Keys, more: Keys, cutoff: Cutoff) {
       }
     }
 
+    // Without this step, the counts are only proved by a long search.
+    prove sorted.index_of(more.entries(), entry.key) == at
+      and identical(more.get(entry.key), some(entry.value))
     if entry.key < cutoff {
       add_counts(edit keys.get_or_insert(entry.key, Map()), entry.value)
     }

@@ -155,9 +155,9 @@ fn replay(
 
   var unsampled: Int = source.visits
   for at, (hash, visits) in source.sampled {
-    invariant into.capacity == old into.capacity
     invariant 0 <= unsampled == source.visits - source.sampled[..at].sum(pair => pair.1)
-    invariant every pair in source.sampled[..at] { pair.0 < cutoff }
+
+    // So far it's the sample of the earlier sources, and of this one's keys that are done.
     invariant is_sample_of(into, before + source.sampled_events()[..at])
 
     if hash >= cutoff or visits > unsampled { return false }

@@ -65,18 +65,10 @@ proof fn one_source_means_exclusive(
   claim (counts.has(source) and counts.size == 1) == came_only_to(stream, key, source)
 
   prove sample.keys.has(key) and was_seen(stream, key) and are_positive(counts)
-  prove every name: Text {
-    count_in(sample.keys, key, name) == true_count(stream, key, name)
-  }
 
-  prove every name: Text { counts.has(name) == (true_count(stream, key, name) > 0) }
   prove every event in stream {
     if event.hash == key { counts.has(event.source) }
   }
 
-  if came_only_to(stream, key, source) {
-    prove counts.has(source)
-    prove every entry in counts.entry_list() { entry.key == source }
-    pigeonhole(counts.entry_list(), entry => entry.key, [source])
-  }
+  if came_only_to(stream, key, source) { prove counts.has(source) }
 }

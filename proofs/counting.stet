@@ -32,7 +32,6 @@ proof fn counts_add_up(counts: Counts, stream: [Event]) {
   prove every event in stream { visits_to_source(stream, event.source) > 0 }
   prove every event in stream { names.has(event.source) }
   prove every entry in counts.entry_list() { entry.value == visits_to_source(stream, entry.key) }
-  prove total_of(counts) == names.sum(name => visits_to_source(stream, name))
 }
 
 proof fn counts_add_up_within(counts: Counts, stream: [Event], sources: [Text]) {

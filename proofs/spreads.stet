@@ -56,11 +56,7 @@ pub proof fn spread_is_true(summary: Summary, stream: [Event], keys: [u64]) {
   prove identical(entries.map(entry => total_of(entry.value)), sampled)
   prove every key in keys { visits_by_key(stream, key) > 0 }
   prove identical(sampled.filter(n => n > 0), sampled)
-  if summary.spread() returns spread {
-    prove spread.cutoff == summary.sample.cutoff
-    prove is_permutation(spread.sampled, entries.map(entry => total_of(entry.value)))
-    rest_is_unsampled(spread, stream, keys)
-  }
+  if summary.spread() returns spread { rest_is_unsampled(spread, stream, keys) }
 }
 
 // The visits to other sources have no part in it.
@@ -198,7 +194,6 @@ proof fn sampled_sum_is_true(spread: Spread, stream: [Event], keys: [u64], amoun
   spec sampled = sampled_visits(stream, keys, spread.cutoff)
   permutation_sum(spread.sampled, sampled.filter(n => n > 0), amount)
   prove spread.sampled.sum(visits => amount(visits)) == sampled.filter(n => n > 0).sum(amount)
-  prove every n in sampled { n >= 0 }
   prove sampled.filter(n => n > 0).sum(amount) == sampled.sum(amount)
 }
 

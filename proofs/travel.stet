@@ -9,13 +9,9 @@ pub fn save_and_load(summary: Summary, stream: [Event]) -> Summary {
   claim succeeds and result.seed == summary.seed and result.capacity() == summary.capacity()
 
   encoded = summary.to_bytes()
-  proof saved_form_is_faithful(summary.to_saved(), summary, stream)
   spec saved = summary.to_saved()
-  prove if restore(saved) returns some(restored) { are_same(restored.sample, summary.sample) } by {
-    if restore(saved) returns some(restored) {
-      sample_is_unique(restored.sample, summary.sample, events_of(saved.sources, saved.cutoff))
-    }
-  }
+  proof saved_form_is_faithful(saved, summary, stream)
+  prove if restore(saved) returns some(restored) { are_same(restored.sample, summary.sample) }
 
   loaded = Summary.from_bytes(encoded)
   proof sample_is_unique(loaded.sample, summary.sample, events_of(saved.sources, saved.cutoff))
@@ -54,7 +50,6 @@ proof fn saved_form_is_faithful(saved: Saved, summary: Summary, stream: [Event])
 
   spec sources = saved.sources
   spec cutoff = saved.cutoff
-  spec keys = summary.sample.keys
   prove every source in sources { is_faithful(source, summary.sample, stream) } by {
     source_is_faithful(source, summary.sample, stream)
   }
@@ -89,6 +84,7 @@ proof fn saved_form_is_faithful(saved: Saved, summary: Summary, stream: [Event])
     seen_by_counts(replayed, stream, hash)
   }
 
+  // The key at the cutoff came to some source, which then has visits to replay under that hash.
   if cutoff < hash_space {
     if stream.first_where(event => event.hash == cutoff) is some(discarded) {
       prove names.has(discarded.source)
@@ -105,7 +101,6 @@ proof fn seen_by_counts(a: [Event], b: [Event], hash: u64) {
 
   if a.first_where(event => event.hash == hash) is some(event) {
     prove true_count(a, hash, event.source) > 0
-    prove true_count(b, hash, event.source) > 0
   }
 }
 
@@ -118,6 +113,7 @@ spec fn visits_from(stream: [Event], cutoff: u64, source: Text) -> Int {
   })
 }
 
+// The saved source has the stream's true counts below the cutoff, and its true total above.
 spec fn is_faithful(source: SavedSource, sample: Sample, stream: [Event]) -> Bool {
   source.adds_up(sample.cutoff)
     and source.visits == visits_to_source(stream, source.name)
@@ -188,19 +184,6 @@ proof fn one_entry_sum(sample: Sample, hash: u64, source: Text) {
 
   claim entries.sum(entry => if entry.key == hash { count_of(entry.value, source) } else { 0 })
     == count_in(sample.keys, hash, source)
-
-  if sample.keys.has(hash) {
-    spec at = sorted.index_of(entries, hash)
-    prove at >= 0 and count_in(sample.keys, hash, source) == count_of(entries[at].value, source)
-    sum_differs_at(
-      entries,
-      at,
-      entry => if entry.key == hash { count_of(entry.value, source) } else { 0 },
-      _ => 0,
-    )
-  } else {
-    prove every entry in entries { entry.key != hash }
-  }
 }
 
 proof fn listed_sum(
@@ -219,9 +202,6 @@ proof fn listed_sum(
 
   spec listed = entries.filter(entry => entry.value.has(source.name))
   spec pairs = source.sampled.map(pair => (u64(pair.0), Int(pair.1)))
-  prove source.sampled.sum(pair => if is_counted(pair.0) { Int(pair.1) } else { 0 })
-    == pairs.sum(pair => if is_counted(pair.0) { pair.1 } else { 0 })
-  prove identical(pairs, listed.map(entry => (entry.key, count_of(entry.value, source.name))))
   prove pairs.sum(pair => if is_counted(pair.0) { pair.1 } else { 0 })
     == listed.sum(entry => if is_counted(entry.key) {
       count_of(entry.value, source.name)
@@ -230,6 +210,7 @@ proof fn listed_sum(
     })
 }
 
+// Replaying faithful sources gives each of them the counts and the total that the stream did.
 proof fn replay_adds_up(sources: [SavedSource], sample: Sample, stream: [Event]) {
   require sources.all_distinct(source => source.name)
   require every source in sources { is_faithful(source, sample, stream) }
