@@ -20,9 +20,12 @@
 6. A summary never holds more keys than its capacity, and discards none while it has room.
 7. An estimate is never impossible: there are no more readers than visits, and a cap never removes
    more visits than there were.
+8. Saving and loading changes nothing in a summary, so the rules above hold after it too.
+9. A spread within some sources takes no count or total from the others.
 
 ## Other rules
 - A source that has had no visit isn't an error. It has exactly no visits and no audience.
+- Only the sampled keys that lose visits to a cap count as its estimate's support.
 - Naming a source twice in `spread_within` counts it once.
 - Keys and source names are compared byte for byte, and may be empty.
 - Merging doesn't notice a summary that was merged before. Its visits then count twice, just as if

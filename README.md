@@ -88,24 +88,46 @@ flagged, when a cap removes only a few percent of the visits.
 
 ## What's proved
 
-Here a key means its hash, and the proofs cover the calls that return.
+Here a key means its hash. The proofs cover the calls that return, and rely on the claims of Stet's
+own sorted map, checksum and byte format. proved.stet and proofs/ have the rules that span calls.
 
-- After any adds and merges, the retained keys are just those that were seen and are below the
-  cutoff, and their counts are exact for every source.
+After any adds, merges, saves and loads, in any order:
+
+- The retained keys are just those that were seen and are below the cutoff, and their counts are
+  exact for every source. So are `visits`, `visits_to` and the names in `sources()`.
 - A discarded key never returns.
-- Merging gives the same cutoff, keys and counts as reading the streams together.
+- Merging gives the same cutoff, keys, counts and totals as reading the streams together.
 - A summary never ends a call over its capacity, and discards nothing while it has room.
 - `add` and `merge` fail only for the reasons above, and then change nothing.
+- What `to_bytes` wrote is never refused, and loads with the same settings, keys, counts and totals.
+  Any other bytes that load give the summary of some stream, though a forger can choose which.
+
+Of every estimate, whether it's from `spread()`, `spread_within` or `exclusive_audience`:
+
+- One that's called `:exact` is the truth about the visits that were read, and all are exact until
+  a key is discarded.
+- Its `support` is the number of sampled keys that really add to it. Within some sources, both the
+  sampled counts and the total that they're set against are of those sources alone.
+- If it isn't exact, it's `:thin` just when its support is under 30 or its range is wider than its
+  value, and `is_thin()` says so. The proof takes the range's width as it's given.
+- Its value is within its range. The range starts no lower than what the sampled keys add, and goes
+  no higher than the total of visits to those sources allows.
+- An estimate of keys is its support scaled up by the share of hashes that's sampled, or less if
+  the other keys have too few visits for that.
 - `at_least(n).value` never rises with n, and nor does `removed_by_cap(cap).value` with the cap.
-- A value is within its range. In `spread()`, no range goes beyond what the total of visits allows.
-- An estimate with support under 30, or a range wider than its value, is never called `:supported`.
+- The histogram has one bin for each number of visits that a sampled key has, in order.
 
 ## What's only tested
 
-- That each estimate counts the right keys, and that one called `:exact` is the truth. These are
-  compared with counting everything, on generated streams.
-- That estimates center on the truth and their ranges hold it, over 200 seeds, for an even and a
-  long-tailed audience.
-- The totals per source, and the hash, which is SipHash-2-4.
-- That saved bytes read back, and that damaged or contradictory ones are refused.
+- That estimates which aren't exact center on the truth, and that their ranges hold it. That's tried
+  over 200 seeds, for an even and a long-tailed audience, and for one source beside a busier one.
+  It's all that judges a range's width or a cap's value, apart from a few worked examples.
+- The hash, which is SipHash-2-4.
+- That damaged bytes are refused, that equal summaries give the same bytes, and that bytes from the
+  first version still load.
+- That `==` holds between summaries of the same visits, that `sources()` is sorted, and that a
+  printed estimate shows its flag.
 - That no call panics. Index and overflow checks that aren't proved stay in at run time.
+
+tests/model.tests also compares the estimates with counting everything, for up to 4,000 readers of
+12 sources, in summaries that were saved, loaded and merged.
