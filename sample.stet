@@ -114,6 +114,7 @@ fn add_keys_below(edit keys: Keys, more: Keys, cutoff: Cutoff) {
       and identical(more.get(entry.key), some(entry.value))
     if entry.key < cutoff {
       add_counts(edit keys.get_or_insert(entry.key, Map()), entry.value)
+      prove keys.is_valid()  // This also saves a long search.
     }
   }
 }
