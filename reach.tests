@@ -237,3 +237,10 @@ test "the largest counts don't overflow an estimate" {
     expect 0 <= found.low <= found.value <= found.high <= summary.visits
   }
 }
+
+test "a source that had visits has a reader, even if none of them is sampled" {
+  var summary = ordinary_readers()
+  for reader in ["ann", "bob", "cy"] { summary.add(reader, "recipes", 4) }
+  reach = summary.spread_within(["recipes"]).reach()
+  expect "{reach}" == "about 1 (1 to 12, thin support)"
+}
