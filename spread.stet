@@ -26,7 +26,11 @@ pub fn of(take sampled: List<Count>, visits: Count, cutoff: Cutoff) -> Spread {
 }
 
 // The number of distinct keys.
-pub fn Spread.reach(self) -> Estimate { @at_least(1) }
+pub fn Spread.reach(self) -> Estimate {
+  claim if @all_visits() > 0 { result.low > 0 }  // Somebody made those visits.
+
+  @at_least(1)
+}
 
 // The number of keys that came this many times or more.
 pub fn Spread.at_least(self, visits: Visits) -> Estimate {

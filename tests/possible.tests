@@ -1,0 +1,85 @@
+// A summary knows how many visits fell outside its sample, but not who made them. These tests try
+// every way of sharing those visits among readers, to find which answers are possible.
+import reach { Estimate, Summary }
+
+type SmallCapacity = Int where 1 <= it <= 3
+type Site = news | sport
+data Visit { reader: u8, site: Site }
+
+// Each reader's visits, by site.
+type Audience = List<List<Site>>
+
+// Every audience that has these sampled readers, and some others who made these visits.
+fn audiences(sampled: Audience, unsampled: [Site]) -> List<Audience> {
+  site = unsampled.last() else return [sampled]
+  var found = List<Audience>()
+  for audience in audiences(sampled, unsampled[..unsampled.size - 1]) {
+    for reader in sampled.size..=audience.size {
+      var longer = copy audience
+      longer.grow_to(reader + 1, [])
+      longer[reader].push(site)
+      found.push(longer)
+    }
+  }
+
+  found
+}
+
+// The estimate is of the sum of an amount over the readers.
+fn expect_possible(found: Estimate, possible: [Audience], amount: fn([Site]) -> Int) {
+  answers = Set.of(possible.map(audience => audience.sum(reader => amount(reader))))
+  expect answers.any(answer => answer <= found.low) and answers.any(answer => answer >= found.high)
+  expect (found.quality == :exact) == (answers.size == 1)
+}
+
+fn one_if(passes: Bool) -> Int {
+  if passes { 1 } else { 0 }
+}
+
+test "a range ends within what's possible, and is exact just when one answer is" (
+  seed: u64,
+  capacity: SmallCapacity,
+  stream: List<Visit>,
+) {
+  set_time_limit(120s)
+  visits = stream.first_items(7)
+  var summary = Summary(seed, capacity)
+  for visit in visits { summary.add([visit.reader], visit.site.name) }
+
+  var sampled = Map<u8, List<Site>>(), unsampled = List<Site>()
+  for visit in visits {
+    if summary.counts_of([visit.reader]) is none {
+      unsampled.push(visit.site)
+    } else {
+      sampled.get_or_insert(visit.reader, []).push(visit.site)
+    }
+  }
+
+  possible = audiences(sampled.values(), unsampled)
+  for site in Site.all {
+    expect_possible(summary.exclusive_audience(site.name), possible, reader => {
+      one_if(reader.all(other => other == site))
+    })
+  }
+
+  for is_news_only in [false, true] {
+    spread = if is_news_only { summary.spread_within(["news"]) } else { summary.spread() }
+    for n in 1..=4 {
+      expect_possible(spread.at_least(n), possible, reader => {
+        one_if(times(reader, is_news_only) >= n)
+      })
+
+      expect_possible(spread.exactly(n), possible, reader => {
+        one_if(times(reader, is_news_only) == n)
+      })
+
+      expect_possible(spread.removed_by_cap(n), possible, reader => {
+        max(times(reader, is_news_only) - n, 0)
+      })
+    }
+  }
+}
+
+fn times(reader: [Site], is_news_only: Bool) -> Int {
+  reader.count(site => site == :news or not is_news_only)
+}
