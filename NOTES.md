@@ -18,8 +18,8 @@
 4. The estimated number seen at least so many times never rises with that number.
 5. A thinly supported estimate is flagged, and only a certain one is called exact.
 6. A summary never holds more keys than its capacity, and discards none while it has room.
-7. An estimate is never impossible: there are no more readers than visits, and a cap never removes
-   more visits than there were.
+7. An estimate is never impossibly high or low: there are no more readers than visits, visits always
+   have a reader, and a cap never removes more visits than there were.
 8. Saving and loading changes nothing in a summary, so the rules above hold after it too.
 9. A spread within some sources takes no count or total from the others.
 

@@ -66,8 +66,8 @@ Int, and change nothing when they fail.
 An `Estimate` has a `value`, a range from `low` to `high` that holds the truth about 19 times in 20,
 and its `support`, the number of sampled keys behind it. Its `quality` is one of these:
 
-- `:exact`: the keys outside the sample can't change it. That's always so until the summary
-  discards a key.
+- `:exact`: it's the same, whoever made the visits outside the sample. That's always so until the
+  summary discards a key.
 - `:thin`: its support is under 30, or its range is wider than its value. `is_thin()` tests for
   this, and the printed estimate says so.
 - `:supported`: any other.
@@ -112,8 +112,9 @@ Of every estimate, whether it's from `spread()`, `spread_within` or `exclusive_a
   value, and `is_thin()` says so. The proof takes the range's width as it's given.
 - Its value is within its range. The range starts no lower than what the sampled keys add, and goes
   no higher than the total of visits to those sources allows.
-- An estimate of keys is its support scaled up by the share of hashes that's sampled, or less if
-  the other keys have too few visits for that.
+- An estimate of keys is its support scaled up by the share of hashes that's sampled. It's less if
+  the other keys have too few visits for that, and one more if there has to be another key. So
+  wherever there were visits, the reach isn't zero.
 - `at_least(n).value` never rises with n, and nor does `removed_by_cap(cap).value` with the cap.
 - The histogram has one bin for each number of visits that a sampled key has, in order.
 
@@ -130,4 +131,5 @@ Of every estimate, whether it's from `spread()`, `spread_within` or `exclusive_a
 - That no call panics. Index and overflow checks that aren't proved stay in at run time.
 
 tests/model.tests also compares the estimates with counting everything, for up to 4,000 readers of
-12 sources, in summaries that were saved, loaded and merged.
+12 sources, in summaries that were saved, loaded and merged. tests/possible.tests compares small
+summaries with every audience that could have given them.

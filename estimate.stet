@@ -13,7 +13,7 @@ const deviations = 2.0
 pub type Count = Int where it >= 0
 
 pub type Quality =
-  | exact  // The keys outside the sample can't change it.
+  | exact  // It's the same, whoever made the visits outside the sample.
   | supported
   | thin  // Too few sampled keys are behind it, or its range is wider than its value.
 
@@ -53,24 +53,28 @@ pub Estimate is Shown {
 // What the keys outside the sample probably add to a sum, and the likely range of that.
 pub data Guess { value: i128, low: F64, high: F64 }
 
-// Estimates how many keys pass a test. `room` is the most that could do so outside the sample.
-pub fn of_keys(sampled: Count, room: Count, cutoff: Cutoff) -> Estimate {
-  claim scales_up(result, sampled, room, cutoff)
+// Estimates how many keys pass a test. Outside the sample, from `least` to `room` of them do.
+pub fn of_keys(sampled: Count, least: Count, room: Count, cutoff: Cutoff) -> Estimate {
+  require least <= room
 
-  combine(sampled, guess_rest(sampled, F64(sampled), 1, cutoff), room, support: sampled)
+  claim scales_up(result, sampled, least, room, cutoff)
+
+  combine(sampled, guess_rest(sampled, F64(sampled), 1, cutoff), least, room, support: sampled)
 }
 
-// Adds a guess to what's known. The rest is certain to be from 0 to `room`, so the guess is too.
-pub fn combine(known: Count, guess: Guess, room: Count, support: Count) -> Estimate {
-  claim result.value == known + max(0, min(guess.value, room)) and result.support == support
-  claim known <= result.low and result.high <= known + room
-  claim (result.quality == :exact) == (room == 0)
+// Adds a guess to what's known. The rest is certainly from `least` to `room`, so the guess is too.
+pub fn combine(known: Count, guess: Guess, least: Count, room: Count, support: Count) -> Estimate {
+  require least <= room
 
-  rest = Int(max(0, min(guess.value, i128(room))))
+  claim result.value == known + max(least, min(guess.value, room)) and result.support == support
+  claim known + least <= result.low and result.high <= known + room
+  claim (result.quality == :exact) == (least == room)
+
+  rest = Int(max(i128(least), min(guess.value, i128(room))))
   value = known + rest
-  low = known + guess.low.floor().to_int_clamped(0, rest)
+  low = known + guess.low.floor().to_int_clamped(least, rest)
   high = known + guess.high.ceil().to_int_clamped(rest, room)
-  quality: Quality = if room == 0 {
+  quality: Quality = if least == room {
     :exact
   } else if support < min_support or high - low > value {
     :thin
@@ -102,13 +106,20 @@ pub fn scale_to_rest(sum: Count, cutoff: Cutoff) -> i128 {
   (i128(sum) * i128(hash_space - cutoff) + i128(cutoff / 2)) / i128(cutoff)
 }
 
-// The estimate is of a number of keys, of which these are in the sample and at most `room` aren't.
-pub spec fn scales_up(estimate: Estimate, sampled: Int, room: Int, cutoff: Cutoff) -> Bool {
-  estimate.value == sampled + min(scaled_to_rest(sampled, cutoff), room)
+// The estimate is of a number of keys, of which these are in the sample and `least` to `room`
+// aren't.
+pub spec fn scales_up(
+  estimate: Estimate,
+  sampled: Int,
+  least: Int,
+  room: Int,
+  cutoff: Cutoff,
+) -> Bool {
+  estimate.value == sampled + max(least, min(scaled_to_rest(sampled, cutoff), room))
     and estimate.support == sampled
-    and sampled <= estimate.low
+    and sampled + least <= estimate.low
     and estimate.high <= sampled + room
-    and (estimate.quality == :exact) == (room == 0)
+    and (estimate.quality == :exact) == (least == room)
 }
 
 pub spec fn scaled_to_rest(sum: Int, cutoff: Cutoff) -> Int {

@@ -148,9 +148,22 @@ pub fn Summary.spread(self) -> Spread {
     @sample.keys.entries().map(entry => sample.total_of(entry.value)),
   )
 
-  sampled = @sample.keys.iter().map((_, counts) => Count(counts.values().sum()))
-  prove identical(sampled, @sample.keys.entries().map(entry => sample.total_of(entry.value)))
-  spread.of(sampled, @visits, @sample.cutoff)
+  spread.of(@sampled_visits(), @visits, @sample.cutoff)
+}
+
+// Each sampled key's visits to all the sources together.
+fn Summary.sampled_visits(self) -> List<Count> {
+  claim identical(result, @sample.keys.entries().map(entry => sample.total_of(entry.value)))
+
+  @sample.keys.iter().map((_, counts) => visits_in(counts))
+}
+
+fn visits_in(counts: Counts) -> Count {
+  claim result == sample.total_of(counts)
+
+  var total = 0
+  for _, visits in counts { total += visits }
+  total
 }
 
 // How often keys came to these sources, leaving out their visits to any other.
@@ -188,11 +201,18 @@ fn visits_within(counts: Counts, sources: Set<Text>) -> Count {
 // The number of keys that came to this source and to no other.
 pub fn Summary.exclusive_audience(self, source: Str) -> Estimate {
   spec entries = @sample.keys.entries()
+  spec room =
+    count_of(@visits_by_source, source) - entries.sum(entry => count_of(entry.value, source))
 
   claim scales_up(
     result,
     entries.count(entry => entry.value.has(source) and entry.value.size == 1),
-    count_of(@visits_by_source, source) - entries.sum(entry => count_of(entry.value, source)),
+    if room > 0 and room == @visits - entries.sum(entry => sample.total_of(entry.value)) {
+      1
+    } else {
+      0
+    },
+    room,
     @sample.cutoff,
   )
 
@@ -211,7 +231,10 @@ pub fn Summary.exclusive_audience(self, source: Str) -> Estimate {
     if entry.value.size == 1 { exclusive += 1 }
   }
 
-  estimate.of_keys(exclusive, room: unsampled_visits, cutoff: @sample.cutoff)
+  // If every visit outside the sample was to this source, whoever made them came to no other.
+  has_them_all = unsampled_visits == @visits - @sampled_visits().sum()
+  least = if has_them_all { min(unsampled_visits, 1) } else { 0 }
+  estimate.of_keys(exclusive, least, room: unsampled_visits, cutoff: @sample.cutoff)
 }
 
 // Summaries from different versions of this package only merge correctly if this never changes.

@@ -34,33 +34,36 @@ pub fn Spread.reach(self) -> Estimate {
 
 // The number of keys that came this many times or more.
 pub fn Spread.at_least(self, visits: Visits) -> Estimate {
-  claim scales_up(result, @sampled.count(n => n >= visits), @unsampled_visits / visits, @cutoff)
+  claim scales_up(
+    result,
+    @sampled.count(n => n >= visits),
+    if visits == 1 and @unsampled_visits > 0 { 1 } else { 0 },
+    @unsampled_visits / visits,
+    @cutoff,
+  )
   claim result.high * visits <= @all_visits()
 
   proof keys_need_visits(@sampled, visits)
-  @keys_with(visits, @sampled.count(each_key => each_key >= visits))
+  estimate.of_keys(
+    @sampled.count(each_key => each_key >= visits),
+    least: if visits == 1 { min(@unsampled_visits, 1) } else { 0 },
+    room: @unsampled_visits / visits,
+    cutoff: @cutoff,
+  )
 }
 
 // The number of keys that came just this many times.
 pub fn Spread.exactly(self, visits: Visits) -> Estimate {
-  claim scales_up(result, @sampled.count(n => n == visits), @unsampled_visits / visits, @cutoff)
+  claim @is_bin(visits, result)
   claim result.high * visits <= @all_visits()
 
   proof keys_need_visits(@sampled, visits)
-  @keys_with(visits, @sampled.count(each_key => each_key == visits))
+  @keys_with_just(visits, @sampled.count(each_key => each_key == visits))
 }
 
 // One bin for each number of visits that a sampled key has, from fewest to most.
 pub fn Spread.histogram(self) -> List<Bin> {
-  claim every bin in result {
-    scales_up(
-      bin.keys,
-      @sampled.count(n => n == bin.visits),
-      @unsampled_visits / bin.visits,
-      @cutoff,
-    )
-  }
-
+  claim every bin in result { @is_bin(bin.visits, bin.keys) }
   claim every visits in @sampled { result.any(bin => Int(bin.visits) == Int(visits)) }
   claim every bin in result {
     bin.keys.support > 0 and bin.keys.high * bin.visits <= @all_visits()
@@ -74,7 +77,7 @@ pub fn Spread.histogram(self) -> List<Bin> {
   }
 
   @sampled.chunks_by(visits => visits).map(keys => {
-    Bin { visits: keys[0], keys: @keys_with(keys[0], keys.size) }
+    Bin { visits: keys[0], keys: @keys_with_just(keys[0], keys.size) }
   })
 }
 
@@ -110,6 +113,7 @@ pub fn Spread.removed_by_cap(self, cap: Visits) -> Estimate {
   estimate.combine(
     removed,
     rest_removed,
+    least: 0,
     room: max(@unsampled_visits - cap, 0),  // The most is removed if one key has all those visits.
     support: @sampled.count(visits => visits > cap),
   )
@@ -124,9 +128,21 @@ fn Spread.accounts_for_visits(self) -> Bool {
   gap * gap * F64(@sampled.size) <= 9.0 * all_visits * F64(@unsampled_visits)
 }
 
-// Scales up a number of sampled keys that each have at least these visits.
-fn Spread.keys_with(self, visits: Visits, sampled: Count) -> Estimate {
-  estimate.of_keys(sampled, room: @unsampled_visits / visits, cutoff: @cutoff)
+// Scales up a number of sampled keys that each have just these visits.
+fn Spread.keys_with_just(self, visits: Visits, sampled: Count) -> Estimate {
+  // A lone visit outside the sample is by a key that came once.
+  least = if visits == 1 and @unsampled_visits == 1 { 1 } else { 0 }
+  estimate.of_keys(sampled, least, room: @unsampled_visits / visits, cutoff: @cutoff)
+}
+
+spec fn Spread.is_bin(self, visits: Visits, keys: Estimate) -> Bool {
+  scales_up(
+    keys,
+    @sampled.count(n => n == visits),
+    if visits == 1 and @unsampled_visits == 1 { 1 } else { 0 },
+    @unsampled_visits / visits,
+    @cutoff,
+  )
 }
 
 pub spec fn Spread.all_visits(self) -> Int { @sampled.sum() + @unsampled_visits }

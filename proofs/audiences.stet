@@ -47,10 +47,38 @@ pub proof fn exclusive_audience_is_honest(
   prove count_of(summary.visits_by_source, source)
       - entries.sum(entry => count_of(entry.value, source))
     == room
+
+  // If this source has all the visits outside the sample, the keys there came to no other.
+  spec outside = keys.sum(key => if key < cutoff { 0 } else { visits_by_key(stream, key) })
+  spec least = if room > 0 and room == outside { 1 } else { 0 }
+  sample_adds_up(summary.sample, stream, keys)
+  prove summary.visits - entries.sum(entry => total_of(entry.value)) == outside
+  if least == 1 { someone_is_exclusive(stream, keys, cutoff, source) }
+  prove keys.count(key => came_only_to(stream, key, source)) >= sampled + least
   if summary.exclusive_audience(source) returns found {
     prove found.support == sampled
-    prove scales_up(found, sampled, room, cutoff)
+    prove scales_up(found, sampled, least, room, cutoff)
   }
+}
+
+proof fn someone_is_exclusive(stream: [Event], keys: [u64], cutoff: u64, source: Text) {
+  require 0
+    < keys.sum(key => if key < cutoff { 0 } else { true_count(stream, key, source) })
+    == keys.sum(key => if key < cutoff { 0 } else { visits_by_key(stream, key) })
+
+  claim keys.count(key => came_only_to(stream, key, source))
+    > keys.count(key => key < cutoff and came_only_to(stream, key, source))
+
+  prove every key in keys {
+    true_count(stream, key, source) <= visits_by_key(stream, key)
+  }
+
+  prove every key in keys {
+    key < cutoff or true_count(stream, key, source) == visits_by_key(stream, key)
+  }
+
+  prove every key in keys { key < cutoff or came_only_to(stream, key, source) }
+  prove keys.any(key => key >= cutoff)
 }
 
 proof fn one_source_means_exclusive(

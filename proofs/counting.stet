@@ -121,3 +121,26 @@ proof fn source_adds_up(sample: Sample, stream: [Event], keys: [u64], source: Te
   prove entries.sum(entry => count_of(entry.value, source))
     == entries.map(entry => entry.key).sum(key => true_count(stream, key, source))
 }
+
+// The stream's visits are those that the sample holds, and those of the keys outside it.
+proof fn sample_adds_up(sample: Sample, stream: [Event], keys: [u64]) {
+  require is_sample_of(sample, stream), are_keys_of(keys, stream)
+
+  spec entries = sample.keys.entries()
+
+  claim stream.sum(event => event.visits) - entries.sum(entry => total_of(entry.value))
+    == keys.sum(key => if key < sample.cutoff { 0 } else { visits_by_key(stream, key) })
+
+  prove every event in stream { was_seen(stream, event.hash) }
+  keys_add_up(stream, keys)
+  sample_has_first_keys(sample, stream, keys)
+  prove every entry in entries { total_of(entry.value) == visits_by_key(stream, entry.key) } by {
+    entry_is_exact(sample, stream, entry.key, entry.value)
+    counts_add_up(entry.value, stream.filter(event => event.hash == entry.key))
+  }
+
+  prove entries.sum(entry => total_of(entry.value))
+    == entries.map(entry => entry.key).sum(key => visits_by_key(stream, key))
+  prove entries.sum(entry => total_of(entry.value))
+    == keys.sum(key => if key < sample.cutoff { visits_by_key(stream, key) } else { 0 })
+}

@@ -123,6 +123,7 @@ pub proof fn histogram_is_honest(spread: Spread, stream: [Event], keys: [u64], b
 
   sampled_sum_is_true(spread, stream, keys, visits => if visits == bin.visits { 1 } else { 0 })
   no_key_exceeds_the_rest(spread, stream, keys)
+  lone_visit_is_one_key(spread, stream, keys, visits => if visits == bin.visits { 1 } else { 0 })
 }
 
 pub proof fn at_least_is_honest(spread: Spread, stream: [Event], keys: [u64], n: Visits) {
@@ -137,6 +138,7 @@ pub proof fn at_least_is_honest(spread: Spread, stream: [Event], keys: [u64], n:
 
   sampled_sum_is_true(spread, stream, keys, visits => if visits >= n { 1 } else { 0 })
   no_key_exceeds_the_rest(spread, stream, keys)
+  lone_visit_is_one_key(spread, stream, keys, visits => if visits >= n { 1 } else { 0 })
 }
 
 pub proof fn exactly_is_honest(spread: Spread, stream: [Event], keys: [u64], n: Visits) {
@@ -151,6 +153,7 @@ pub proof fn exactly_is_honest(spread: Spread, stream: [Event], keys: [u64], n: 
 
   sampled_sum_is_true(spread, stream, keys, visits => if visits == n { 1 } else { 0 })
   no_key_exceeds_the_rest(spread, stream, keys)
+  lone_visit_is_one_key(spread, stream, keys, visits => if visits == n { 1 } else { 0 })
 }
 
 pub proof fn removed_by_cap_is_honest(spread: Spread, stream: [Event], keys: [u64], cap: Visits) {
@@ -205,4 +208,31 @@ proof fn no_key_exceeds_the_rest(spread: Spread, stream: [Event], keys: [u64]) {
   }
 
   claim if keys.all(key => key < spread.cutoff) { spread.unsampled_visits == 0 }
+}
+
+// If there's just one visit outside the sample, the keys there add what a key with one visit does.
+proof fn lone_visit_is_one_key(
+  spread: Spread,
+  stream: [Event],
+  keys: [u64],
+  amount: fn(Int) -> Int,
+) {
+  require is_spread_of(spread, stream, keys), amount(0) == 0, 0 <= amount(1) <= 1
+
+  claim if spread.unsampled_visits == 1 {
+    keys.sum(key => amount(visits_by_key(stream, key)))
+      == keys.sum(key => if key < spread.cutoff { amount(visits_by_key(stream, key)) } else { 0 })
+        + amount(1)
+  }
+
+  no_key_exceeds_the_rest(spread, stream, keys)
+  prove every key in keys { visits_by_key(stream, key) >= 0 }
+  if spread.unsampled_visits == 1 {
+    spec rest =
+      keys.sum(key => if key < spread.cutoff { 0 } else { amount(visits_by_key(stream, key)) })
+    if amount(1) == 1 { prove rest == spread.unsampled_visits } else { prove rest == 0 }
+    prove keys.sum(key => amount(visits_by_key(stream, key)))
+      == keys.sum(key => if key < spread.cutoff { amount(visits_by_key(stream, key)) } else { 0 })
+        + keys.sum(key => if key < spread.cutoff { 0 } else { amount(visits_by_key(stream, key)) })
+  }
 }

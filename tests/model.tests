@@ -80,31 +80,39 @@ fn Reader.visits_to(self, sites: [Text]) -> Int {
   @visits.entry_list().sum(entry => if sites.has(entry.key) { entry.value } else { 0 })
 }
 
-// Checks an estimate of the sum of an amount over all the readers. `room` is the most that those
-// outside the sample could add, for all that the summary knows.
-fn Model.expect_sum(self, found: Estimate, room: Int, amount: fn(Reader) -> Int) {
+// Checks an estimate of the sum of an amount over all the readers. Those outside the sample add
+// from `least` to `room`, for all that the summary knows.
+fn Model.expect_sum(self, found: Estimate, least: Int, room: Int, amount: fn(Reader) -> Int) {
   known = @sampled().sum(amount)
-  expect known <= @readers.sum(amount) <= known + room
-  expect known <= found.low <= found.value <= found.high <= known + room
+  expect known + least <= @readers.sum(amount) <= known + room
+  expect known + least <= found.low <= found.value <= found.high <= known + room
   expect found.support == @sampled().count(reader => amount(reader) > 0)
 
   is_weak = found.support < 30 or found.high - found.low > found.value
-  expect found.quality == if room == 0 { :exact } else if is_weak { :thin } else { :supported }
+  expect found.quality == if least == room { :exact } else if is_weak { :thin } else { :supported }
 }
 
-fn Model.expect_count(self, found: Estimate, room: Int, passes: fn(Reader) -> Bool) {
-  @expect_sum(found, room, reader => if passes(reader) { 1 } else { 0 })
-  scaled = min(F64(found.support) * @weight(), F64(found.support + room))
+fn Model.expect_count(self, found: Estimate, least: Int, room: Int, passes: fn(Reader) -> Bool) {
+  @expect_sum(found, least, room, reader => if passes(reader) { 1 } else { 0 })
+  scaled =
+    (F64(found.support) * @weight()).clamp(F64(found.support + least), F64(found.support + room))
   expect (F64(found.value) - scaled).abs() <= 0.500001
 }
 
 fn Model.expect_spread(self, spread: Spread, sites: [Text]) {
   unsampled = @unsampled().sum(reader => reader.visits_to(sites))
-  @expect_count(spread.reach(), unsampled, reader => reader.visits_to(sites) > 0)
+  someone = min(unsampled, 1)
+  @expect_count(spread.reach(), someone, unsampled, reader => reader.visits_to(sites) > 0)
   for n in [1, 2, 3, 8, 500, max(unsampled, 1), unsampled + 1] {
-    @expect_count(spread.at_least(n), unsampled / n, reader => reader.visits_to(sites) >= n)
-    @expect_count(spread.exactly(n), unsampled / n, reader => reader.visits_to(sites) == n)
-    @expect_sum(spread.removed_by_cap(n), max(unsampled - n, 0), reader => {
+    least = if n == 1 { someone } else { 0 }
+    @expect_count(spread.at_least(n), least, unsampled / n, reader => reader.visits_to(sites) >= n)
+    @expect_count(
+      spread.exactly(n),
+      if unsampled == 1 { least } else { 0 },
+      unsampled / n,
+      reader => reader.visits_to(sites) == n,
+    )
+    @expect_sum(spread.removed_by_cap(n), 0, max(unsampled - n, 0), reader => {
       max(reader.visits_to(sites) - n, 0)
     })
   }
@@ -148,7 +156,9 @@ test "each source's total and exclusive audience agree with the model" (
   for site in all_sites() + ["unvisited"] {
     expect summary.visits_to(site) == model.readers.sum(reader => reader.visits_to([site]))
     unsampled = model.unsampled().sum(reader => reader.visits_to([site]))
-    model.expect_count(summary.exclusive_audience(site), unsampled, reader => {
+    is_only_site = model.unsampled().all(reader => reader.visits.keys() == [site])
+    least = if is_only_site { min(unsampled, 1) } else { 0 }
+    model.expect_count(summary.exclusive_audience(site), least, unsampled, reader => {
       reader.visits.keys() == [site]
     })
   }
