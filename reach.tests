@@ -244,3 +244,13 @@ test "a source that had visits has a reader, even if none of them is sampled" {
   reach = summary.spread_within(["recipes"]).reach()
   expect "{reach}" == "about 1 (1 to 12, thin support)"
 }
+
+test "a cap's range allows for a crawler that was missed by a sample of most of the readers" {
+  var summary = Summary(seed, 1024), n = 0
+  for reader in 0..1200 { summary.add("reader {reader}", "news") }
+  while summary.counts_of("crawler {n}") is not none { n += 1 }
+  summary.add("crawler {n}", "news", 50_000)
+
+  removed = summary.spread().removed_by_cap(10_000)
+  expect removed.low <= 40_000 <= removed.high
+}
