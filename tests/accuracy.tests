@@ -1,5 +1,5 @@
 // Compares the estimates with the truth over many seeds, each of which draws a different sample.
-import reach { Estimate, Summary }
+import reach { Estimate, Spread, Summary }
 
 const readers = 4000
 const capacity = 256
@@ -27,9 +27,13 @@ fn summary_of(audience: Audience, seed: u64) -> Summary {
   summary
 }
 
+fn expect_held(estimates: [Estimate], truth: Int) {
+  expect estimates.count(found => found.low <= truth <= found.high) >= seeds * 92 / 100
+}
+
 // The range usually holds the truth, and the errors don't lean one way.
 fn expect_calibrated(estimates: [Estimate], truth: Int) {
-  expect estimates.count(found => found.low <= truth <= found.high) >= seeds * 92 / 100
+  expect_held(estimates, truth)
   expect (estimates.sum(found => found.value) / seeds - truth).abs() <= truth * 4 / 100
   expect estimates.count(found => found.is_thin()) <= seeds / 20
 }
@@ -82,4 +86,28 @@ fn beside_a_busier_site(news_visits: [Int], seed: u64) -> Summary {
   for reader in 0..2 * readers by 2 { summary.add(u64(reader).le_bytes(), "sport", 40) }
   summary.add("crawler", "sport", 1_000_000)
   summary
+}
+
+// A range has to hold from just past the capacity to far beyond it, and even when it's thin.
+test "ranges hold the truth, whatever share of the readers is sampled" {
+  set_time_limit(120s)
+  crowd = each(101, 103, 106, 112, 120, 135, 160, 200, 1000)
+  crawlers = each(0, 1, 3, 10)
+  truth = List.filled_by(crowd, reader => if reader < crawlers { 50_000 } else { 1 + reader % 5 })
+  spreads = List.filled_by(seeds, seed => spread_of(truth, u64(seed)) catch e { panic("{e}") })
+
+  for n in [1, 3, 1000, 40_000] {
+    expect_held(spreads.map(spread => spread.at_least(n)), truth.count(visits => visits >= n))
+    expect_held(spreads.map(spread => spread.exactly(n)), truth.count(visits => visits == n))
+    expect_held(
+      spreads.map(spread => spread.removed_by_cap(n)),
+      truth.sum(visits => max(visits - n, 0)),
+    )
+  }
+}
+
+fn spread_of(truth: [Int], seed: u64) -> Spread {
+  var summary = Summary(seed, capacity: 100)
+  for reader, visits in truth { summary.add(u64(reader).le_bytes(), "news", visits) }
+  summary.spread()
 }
