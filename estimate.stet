@@ -95,7 +95,10 @@ pub fn guess_rest(sum: Count, squares: F64, most_per_key: Count, cutoff: Cutoff)
   // The sample may have missed the keys that matter, and would then understate its own error too.
   // So the top is a score bound, which allows for them even if none was sampled.
   missed = deviations * deviations * odds * F64(most_per_key) / 2.0
-  high = middle + missed + (missed * missed + margin * margin).sqrt()
+  score_bound = middle + missed + (missed * missed + margin * margin).sqrt()
+
+  // When most keys are sampled, that allows for just a part of one. But a key is missed whole.
+  high = max(score_bound, middle + margin + F64(most_per_key))
   Guess { value: scale_to_rest(sum, cutoff), low: middle - margin, high }
 }
 
