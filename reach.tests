@@ -254,3 +254,14 @@ test "a cap's range allows for a crawler that was missed by a sample of most of 
   removed = summary.spread().removed_by_cap(10_000)
   expect removed.low <= 40_000 <= removed.high
 }
+
+test "a cap's range holds the truth beside more visits than a float can count" {
+  var summary = Summary(0, 100), n = 0
+  for reader in 0..1000 { summary.add("reader {reader}", "news") }
+  while summary.counts_of("crawler {n}") is not none { n += 1 }
+  visits = (1 << 62) + 300
+  summary.add("crawler {n}", "news", visits)
+
+  removed = summary.spread().removed_by_cap(1)
+  expect removed.low <= visits - 1 <= removed.high
+}
