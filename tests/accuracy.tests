@@ -93,10 +93,11 @@ test "ranges hold the truth, whatever share of the readers is sampled" {
   set_time_limit(120s)
   crowd = each(101, 103, 106, 112, 120, 135, 160, 200, 1000)
   crawlers = each(0, 1, 3, 10)
-  truth = List.filled_by(crowd, reader => if reader < crawlers { 50_000 } else { 1 + reader % 5 })
+  busy = each(50_000, Int.max_value() / 11)  // A float can't hold the second exactly.
+  truth = List.filled_by(crowd, reader => if reader < crawlers { busy } else { 1 + reader % 5 })
   spreads = List.filled_by(seeds, seed => spread_of(truth, u64(seed)) catch e { panic("{e}") })
 
-  for n in [1, 3, 1000, 40_000] {
+  for n in [1, 3, 1000, busy / 5 * 4] {
     expect_held(spreads.map(spread => spread.at_least(n)), truth.count(visits => visits >= n))
     expect_held(spreads.map(spread => spread.exactly(n)), truth.count(visits => visits == n))
     expect_held(
