@@ -50,8 +50,9 @@ pub Estimate is Shown {
   }
 }
 
-// What the keys outside the sample probably add to a sum, and the likely range of that.
-pub data Guess { value: i128, low: F64, high: F64 }
+// What the keys outside the sample probably add to a sum, and the likely range of that. They're
+// whole numbers, so that a guess can be taken from a large total without rounding it.
+pub data Guess { value: i128, low: i128, high: i128 }
 
 // Estimates how many keys pass a test. Outside the sample, from `least` to `room` of them do.
 pub fn of_keys(sampled: Count, least: Count, room: Count, cutoff: Cutoff) -> Estimate {
@@ -70,10 +71,10 @@ pub fn combine(known: Count, guess: Guess, least: Count, room: Count, support: C
   claim known + least <= result.low and result.high <= known + room
   claim (result.quality == :exact) == (least == room)
 
-  rest = Int(max(i128(least), min(guess.value, i128(room))))
+  rest = Int(guess.value.clamp(least, room))
   value = known + rest
-  low = known + guess.low.floor().to_int_clamped(least, rest)
-  high = known + guess.high.ceil().to_int_clamped(rest, room)
+  low = known + Int(guess.low.clamp(least, rest))
+  high = known + Int(guess.high.clamp(rest, room))
   quality: Quality = if least == room {
     :exact
   } else if support < min_support or high - low > value {
@@ -98,9 +99,13 @@ pub fn guess_rest(sum: Count, squares: F64, most_per_key: Count, cutoff: Cutoff)
   score_bound = middle + missed + (missed * missed + margin * margin).sqrt()
 
   // When most keys are sampled, that allows for just a part of one. But a key is missed whole.
-  high = max(score_bound, middle + margin + F64(most_per_key))
-  Guess { value: scale_to_rest(sum, cutoff), low: middle - margin, high }
+  high = max(round_up(score_bound), round_up(middle + margin) + most_per_key)
+  Guess { value: scale_to_rest(sum, cutoff), low: round_down(middle - margin), high }
 }
+
+// These stop at the ends of an Int, since no sum of visits goes beyond them.
+fn round_up(amount: F64) -> i128 { amount.ceil().to_int_clamped() }
+fn round_down(amount: F64) -> i128 { amount.floor().to_int_clamped() }
 
 // Rounds to the nearest whole number. Integers keep it the same on every machine.
 pub fn scale_to_rest(sum: Count, cutoff: Cutoff) -> i128 {

@@ -106,8 +106,8 @@ pub fn Spread.removed_by_cap(self, cap: Visits) -> Estimate {
     } else {
       i128(@unsampled_visits) - rest_kept.value
     },
-    low: F64(@unsampled_visits) - rest_kept.high,
-    high: F64(@unsampled_visits) - rest_kept.low,
+    low: i128(@unsampled_visits) - rest_kept.high,
+    high: i128(@unsampled_visits) - rest_kept.low,
   }
 
   estimate.combine(
