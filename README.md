@@ -72,6 +72,9 @@ and its `support`, the number of sampled keys behind it. Its `quality` is one of
   this, and the printed estimate says so.
 - `:supported`: any other.
 
+Go by a thin estimate's range, since its value can be far off. Each estimate is made alone, so a
+histogram's bins needn't add up to the reach.
+
 A count's typical error is 1/√support, so 0.8% for the reach at the default capacity. A cap's range
 allows for very busy keys, such as crawlers, that the sample may have missed. It's wide, and so
 flagged, when a cap removes only a few percent of the visits.
@@ -82,6 +85,8 @@ flagged, when a cap removes only a few percent of the visits.
   the default capacity, that touches the sample about once in a million summaries.
 - Anyone who knows the seed can make up keys that skew the estimates, or test whether a sampled
   reader came. A saved summary holds the seed, so keep both from the public.
+- Merge each summary once, and only from a site that you trust. A repeat counts its visits twice,
+  and a forgery can replace the whole sample. Neither is noticed or flagged.
 - Memory grows with the capacity, the number of sources and the sources that each sampled key came
   to, and not with the stream. On one core, a billion visits by 500 million keys took 24 seconds and
   at most 14 MB at the default capacity, and saved as 300 KB.
@@ -120,9 +125,11 @@ Of every estimate, whether it's from `spread()`, `spread_within` or `exclusive_a
 
 ## What's only tested
 
-- That estimates which aren't exact center on the truth, and that their ranges hold it. That's tried
-  over 200 seeds, for an even and a long-tailed audience, and for one source beside a busier one.
-  It's all that judges a range's width or a cap's value, apart from a few worked examples.
+- That supported estimates center on the truth. That's tried over 200 seeds, for an even and a
+  long-tailed audience, and for one source beside a busier one.
+- That a range holds the truth about 19 times in 20, even if it's thin. That's also tried with
+  crawlers, from just past the capacity to ten times it. The claims alone would allow a range that's
+  far too narrow, and so a thin estimate that's called supported.
 - The hash, which is SipHash-2-4.
 - That damaged bytes are refused, that equal summaries give the same bytes, and that bytes from the
   first version still load.
