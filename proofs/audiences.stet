@@ -69,16 +69,7 @@ proof fn someone_is_exclusive(stream: [Event], keys: [u64], cutoff: u64, source:
   claim keys.count(key => came_only_to(stream, key, source))
     > keys.count(key => key < cutoff and came_only_to(stream, key, source))
 
-  prove every key in keys {
-    true_count(stream, key, source) <= visits_by_key(stream, key)
-  }
-
-  prove every key in keys {
-    key < cutoff or true_count(stream, key, source) == visits_by_key(stream, key)
-  }
-
   prove every key in keys { key < cutoff or came_only_to(stream, key, source) }
-  prove keys.any(key => key >= cutoff)
 }
 
 proof fn one_source_means_exclusive(

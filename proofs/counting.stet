@@ -131,7 +131,6 @@ proof fn sample_adds_up(sample: Sample, stream: [Event], keys: [u64]) {
   claim stream.sum(event => event.visits) - entries.sum(entry => total_of(entry.value))
     == keys.sum(key => if key < sample.cutoff { 0 } else { visits_by_key(stream, key) })
 
-  prove every event in stream { was_seen(stream, event.hash) }
   keys_add_up(stream, keys)
   sample_has_first_keys(sample, stream, keys)
   prove every entry in entries { total_of(entry.value) == visits_by_key(stream, entry.key) } by {
@@ -141,6 +140,4 @@ proof fn sample_adds_up(sample: Sample, stream: [Event], keys: [u64]) {
 
   prove entries.sum(entry => total_of(entry.value))
     == entries.map(entry => entry.key).sum(key => visits_by_key(stream, key))
-  prove entries.sum(entry => total_of(entry.value))
-    == keys.sum(key => if key < sample.cutoff { visits_by_key(stream, key) } else { 0 })
 }

@@ -226,11 +226,7 @@ proof fn lone_visit_is_one_key(
   }
 
   no_key_exceeds_the_rest(spread, stream, keys)
-  prove every key in keys { visits_by_key(stream, key) >= 0 }
   if spread.unsampled_visits == 1 {
-    spec rest =
-      keys.sum(key => if key < spread.cutoff { 0 } else { amount(visits_by_key(stream, key)) })
-    if amount(1) == 1 { prove rest == spread.unsampled_visits } else { prove rest == 0 }
     prove keys.sum(key => amount(visits_by_key(stream, key)))
       == keys.sum(key => if key < spread.cutoff { amount(visits_by_key(stream, key)) } else { 0 })
         + keys.sum(key => if key < spread.cutoff { 0 } else { amount(visits_by_key(stream, key)) })
