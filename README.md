@@ -117,9 +117,8 @@ Of every estimate, whether it's from `spread()`, `spread_within` or `exclusive_a
   value, and `is_thin()` says so. The proof takes the range's width as it's given.
 - Its value is within its range. The range starts no lower than what the sampled keys add, and goes
   no higher than the total of visits to those sources allows.
-- An estimate of keys is its support scaled up by the share of hashes that's sampled. It's less if
-  the other keys have too few visits for that, and one more if there has to be another key. So
-  wherever there were visits, the reach isn't zero.
+- An estimate of keys is its support scaled up by the share of hashes that's sampled, and then kept
+  within what the other visits allow. Wherever there were visits, the reach isn't zero.
 - `at_least(n).value` never rises with n, and nor does `removed_by_cap(cap).value` with the cap.
 - The histogram has one bin for each number of visits that a sampled key has, in order.
 
