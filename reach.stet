@@ -14,6 +14,7 @@ import siphash
 import sorted
 import ./estimate { Count, scales_up }
 import ./sample { Counts, Cutoff, Hash, Sample, add_counts, are_positive, count_of, hash_space }
+import ./segment
 import ./spread
 import ./stream { adding_is_exact, is_sample_of, visits_to_source }
 
@@ -21,6 +22,9 @@ pub type Estimate = estimate.Estimate
 pub type Quality = estimate.Quality
 pub type Spread = spread.Spread
 pub type Bin = spread.Bin
+pub type Group = segment.Group
+pub type Condition = segment.Condition
+pub type BadLimits = segment.BadLimits
 
 // The most keys that a summary keeps. Four times the capacity halves the error.
 pub type Capacity = sample.Capacity

@@ -1,0 +1,27 @@
+fn ann() -> Counts { Map.of_pairs([("news", 3), ("sport", 1)]) }
+
+test "a condition limits the total of visits to its group" {
+  expect meets_all(ann(), [Condition(:only(["news", "sport"]), fewest: 4, most: 4)])
+  expect not meets_all(ann(), [Condition(:only(["news", "sport"]), fewest: 5)])
+  expect not meets_all(ann(), [Condition(:only(["news", "sport"]), most: 3)])
+  expect meets_all(ann(), [Condition(:all_but(["news"]), fewest: 1, most: 1)])
+  expect meets_all(ann(), [Condition(:all_but([]), fewest: 4, most: 4)])
+}
+
+test "a name given twice counts once, and an empty or unknown group has no visits" {
+  expect meets_all(ann(), [Condition(:only(["news", "news"]), fewest: 3, most: 3)])
+  expect meets_all(ann(), [Condition(:only([]), most: 0), Condition(:only(["nowhere"]), most: 0)])
+}
+
+test "a key has to meet every condition" {
+  news = Condition(:only(["news"]), fewest: 1)
+  expect meets_all(ann(), []) and meets_all(ann(), [news])
+  expect not meets_all(ann(), [news, Condition(:only(["sport"]), most: 0)])
+}
+
+test "limits that are negative or the wrong way round are refused" {
+  expect Condition(:only(["news"]), fewest: -1) fails BadLimits.negative
+  expect Condition(:only(["news"]), most: -1) fails BadLimits.negative
+  expect Condition(:only(["news"]), fewest: 3, most: 2) fails BadLimits.most_below_fewest
+  expect Condition(:only(["news"]), fewest: 0, most: 0) succeeds
+}
