@@ -6,7 +6,7 @@
 
 pub module
 
-part saving
+part comparing, saving
 
 import bytes { Bytes }
 import crc
@@ -14,7 +14,7 @@ import siphash
 import sorted
 import ./estimate { Count, scales_up }
 import ./sample { Counts, Cutoff, Hash, Sample, add_counts, are_positive, count_of, hash_space }
-import ./segment
+import ./segment { has_someone, meets_all, room_for }
 import ./spread
 import ./stream { adding_is_exact, is_sample_of, visits_to_source }
 

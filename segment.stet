@@ -1,4 +1,5 @@
 // A segment is the keys that meet all of a list of conditions on their visits.
+import ./estimate { Count }
 import ./sample { Counts }
 
 // Some sources: those named, or all the others.
@@ -55,6 +56,40 @@ fn Condition.allows(self, visits: Int) -> Bool {
 // Whether a key with these visits is in the segment.
 pub fn meets_all(counts: Counts, segment: [Condition]) -> Bool {
   segment.all(condition => condition.allows(visits_where(counts, name => condition.covers(name))))
+}
+
+// Takes the visits that some keys made between them, and returns how many of those keys can be in
+// the segment, at most.
+pub fn room_for(visits: Counts, segment: [Condition]) -> Count {
+  // Without this, "at most 0 to all but sport" would have more room than sport's exclusive
+  // audience.
+  var usable = copy visits
+  usable.retain((source, _) => not shuts_out(segment, source))
+
+  var room = visits_where(usable, _ => true)
+  for condition in segment {
+    if condition.fewest > 0 {
+      room = min(room, visits_where(usable, name => condition.covers(name)) / condition.fewest)
+    }
+  }
+
+  room
+}
+
+// Whether one visit to this source keeps a key out of the segment, by a most of zero.
+fn shuts_out(segment: [Condition], source: Str) -> Bool {
+  segment.any(condition => condition.most == 0 and condition.covers(source))
+}
+
+// Takes the visits that some keys made between them, and returns whether one of those keys has to
+// be in the segment. That's so if one visit is enough, and all of them together aren't too many.
+pub fn has_someone(visits: Counts, segment: [Condition]) -> Bool {
+  meets_all(visits, segment)
+    and visits.any((source, count) => count > 0 and one_visit_is_enough(segment, source))
+}
+
+fn one_visit_is_enough(segment: [Condition], source: Str) -> Bool {
+  segment.all(condition => condition.fewest <= if condition.covers(source) { 1 } else { 0 })
 }
 
 fn visits_where(counts: Counts, is_counted: fn(Text) -> Bool) -> Int {

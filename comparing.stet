@@ -1,0 +1,32 @@
+// Compares sources, by the keys that they have in common.
+part of reach
+
+// The number of keys that meet all of these conditions.
+pub fn Summary.segment_size(self, conditions: [Condition]) -> Estimate {
+  unsampled = @unsampled_visits()
+  estimate.of_keys(
+    @sampled_in(conditions),
+    least: if has_someone(unsampled, conditions) { 1 } else { 0 },
+    room: room_for(unsampled, conditions),
+    cutoff: @sample.cutoff,
+  )
+}
+
+fn Summary.sampled_in(self, conditions: [Condition]) -> Count {
+  var found = 0
+  for entry in @sample.keys.iter() {
+    if meets_all(entry.value, conditions) { found += 1 }
+  }
+
+  found
+}
+
+// The visits to each source by all the keys outside the sample together.
+fn Summary.unsampled_visits(self) -> Counts {
+  var unsampled = copy @visits_by_source
+  for entry in @sample.keys.iter() {
+    for source, visits in entry.value { unsampled[source] -= visits }
+  }
+
+  unsampled
+}

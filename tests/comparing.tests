@@ -1,0 +1,93 @@
+// Worked examples of comparing sources.
+import reach { Condition, Summary }
+
+// There's room for everyone, so every answer is exact.
+fn six_readers() -> Summary {
+  var summary = Summary(2027)
+  for (reader, source, visits) in [
+    ("Ann", "news", 3),
+    ("Ann", "sport", 1),
+    ("Bob", "news", 1),
+    ("Cy", "sport", 2),
+    ("Cy", "food", 1),
+    ("Di", "news", 2),
+    ("Di", "food", 2),
+    ("Ed", "food", 1),
+    ("Flo", "news", 1),
+    ("Flo", "sport", 1),
+  ] {
+    summary.add(reader, source, visits)
+  }
+
+  summary
+}
+
+// The merged summary of README.md's first example.
+fn news_and_sport() -> Summary {
+  var news = Summary(seed: 2027), sport = Summary(seed: 2027)
+  for n in 0..100_000 { news.add("reader-{n}", "news", visits: 1 + n % 2) }
+  for n in 60_000..150_000 { sport.add("reader-{n}", "sport") }
+  news.merge(sport)
+  news
+}
+
+fn with_small_sources() -> Summary {
+  var summary = news_and_sport()
+  for n in 0..100 { summary.add("reader-{n}", "local") }
+  summary.add("reader-0", "tiny")
+  summary
+}
+
+fn visited(source: Str) -> Condition { Condition(:only([source]), fewest: 1) }
+fn avoided(source: Str) -> Condition { Condition(:only([source]), most: 0) }
+
+fn Summary.size_text(self, conditions: [Condition]) -> Text { "{@segment_size(conditions)}" }
+
+test "a segment is the readers who meet every condition" {
+  summary = six_readers()
+  expect summary.size_text([visited("news"), visited("sport")]) == "2"
+  expect summary.size_text([visited("news"), avoided("sport")]) == "2"
+  expect summary.size_text([Condition(:all_but(["sport", "food"]), most: 0)]) == "2"
+  expect summary.size_text([Condition(:only(["news", "sport", "news"]), fewest: 2, most: 3)]) == "3"
+}
+
+test "a segment may have no conditions, an unknown source or a contradiction" {
+  summary = six_readers()
+  expect summary.size_text([]) == "6"
+  expect summary.size_text([avoided("news")]) == "2"
+  expect summary.size_text([visited("nowhere")]) == "0"
+  expect summary.size_text([avoided("nowhere")]) == "6"
+  expect summary.size_text([
+    Condition(:only(["news"]), fewest: 3),
+    Condition(:only(["news"]), most: 2),
+  ]) == "0"
+  expect Summary(2027).size_text([]) == "0"
+}
+
+test "a segment's size has a range and a flag" {
+  summary = news_and_sport()
+  both = summary.segment_size([visited("news"), visited("sport")])
+  expect both.value == 40_091 and both.support == 4378 and both.quality == :supported
+  expect both.low <= 40_000 <= both.high
+
+  nowhere_else = Condition(:all_but(["sport"]), most: 0)
+  expect summary.size_text([visited("sport"), nowhere_else]) == "about 48,936 (47,672 to 50,217)"
+  expect summary.size_text([Condition(:all_but([]), fewest: 3)])
+    == "about 20,320 (19,505 to 21,151)"
+}
+
+test "a small source leaves little room outside the sample" {
+  summary = with_small_sources()
+  both = summary.segment_size([visited("news"), visited("local")])
+  expect both.value == 73 and both.support == 8 and both.is_thin() and both.high <= 100
+  expect summary.size_text([Condition(:only(["local"]), fewest: 200)]) == "0"
+  expect summary.counts_of("reader-0") is none and summary.size_text([visited("tiny")]) == "1"
+}
+
+test "the largest counts don't overflow a segment" {
+  var summary = Summary(each(u64(0), 1, 2, 3), 1)
+  for reader in ["ann", "bob", "cy"] { summary.add(reader, "news", Int.max_value() / 3) }
+  n = each(0, 1, Int.max_value() / 3, Int.max_value())
+  found = summary.segment_size([Condition(:all_but([]), fewest: n, most: Int.max_value())])
+  expect 0 <= found.low <= found.value <= found.high <= summary.visits
+}
