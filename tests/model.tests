@@ -1,7 +1,7 @@
 // Compares a summary with a model that keeps every visit, on streams with hundreds of readers and a
 // dozen sources. The model shares no code with the package.
 import random
-import reach { Estimate, Spread, Summary }
+import reach { Condition, Estimate, Spread, Summary }
 import siphash
 
 const site_count = 12
@@ -177,4 +177,114 @@ test "a sample of thousands of keys is the same however it was put together" {
   add_all(edit backward, visits.reversed())
   expect summary.to_bytes() == backward.to_bytes()
   expect summary == backward
+}
+
+// A condition, as the model knows it.
+data Rule { names: List<Text>, is_all_but: Bool, fewest: Int, most: Int? }
+
+fn random_rule(edit rng: random.Rng) -> Rule {
+  var names = List<Text>()
+  for _ in 0..rng.below(5) { names.push("site {rng.below(site_count + 1)}") }
+  fewest = [0, 0, 1, 1, 2, 3, 500][rng.below(7)]
+  most: Int? = if rng.below(2) == 0 { none } else { fewest + rng.below(3) }
+  Rule { names, is_all_but: rng.below(3) == 0, fewest, most }
+}
+
+fn random_segment(edit rng: random.Rng) -> List<Rule> {
+  var rules = List<Rule>()
+  for _ in 0..rng.below(4) { rules.push(random_rule(edit rng)) }
+  rules
+}
+
+fn conditions_of(rules: [Rule]) -> List<Condition> {
+  rules.map(rule => {
+    group: reach.Group = if rule.is_all_but { :all_but(rule.names) } else { :only(rule.names) }
+    Condition(group, rule.fewest, rule.most) catch e { panic("{e}") }
+  })
+}
+
+fn Rule.sites(self) -> List<Text> { all_sites().filter(site => @names.has(site) != @is_all_but) }
+
+fn Reader.meets(self, rules: [Rule]) -> Bool {
+  rules.all(rule => {
+    visits = @visits_to(rule.sites())
+    visits >= rule.fewest and not (rule.most is some(most) and visits > most)
+  })
+}
+
+// The most readers outside the sample that can be in a segment.
+fn Model.room(self, rules: [Rule]) -> Int {
+  open = all_sites().filter(site => rules.all(rule => rule.most != 0 or not rule.sites().has(site)))
+  var room = @unsampled().sum(reader => reader.visits_to(open))
+  for rule in rules.filter(rule => rule.fewest > 0) {
+    sites = rule.sites().filter(site => open.has(site))
+    room = min(room, @unsampled().sum(reader => reader.visits_to(sites)) / rule.fewest)
+  }
+
+  room
+}
+
+// Whether a segment has a reader outside the sample, both if one reader made all the visits there,
+// and if each visit had its own.
+fn Model.has_someone(self, rules: [Rule]) -> Bool {
+  var together = Reader { hash: 0, visits: Map() }
+  for reader in @unsampled() {
+    for site, visits in reader.visits { together.visits.get_or_insert(site, 0) += visits }
+  }
+
+  together.meets(rules) and together.visits.any((site, _) => {
+    Reader { hash: 0, visits: Map.of_pairs([(site, 1)]) }.meets(rules)
+  })
+}
+
+test "a segment's size agrees with the model" (
+  seed: u64,
+  readers: Readers,
+  capacity: SmallCapacity,
+) {
+  set_time_limit(120s)
+  visits = traffic(seed, readers)
+  summary = summary_of(seed, capacity, visits)
+  model = model_of(seed, capacity, visits)
+  var rng = random.new(Int(seed >> 2))
+  for _ in 0..10 {
+    rules = random_segment(edit rng)
+    found = summary.segment_size(conditions_of(rules))
+    least = if model.has_someone(rules) { 1 } else { 0 }
+    model.expect_count(found, least, model.room(rules), reader => reader.meets(rules))
+  }
+}
+
+// The segments that add a condition to this one, raise a fewest or lower a most.
+fn narrower_than(rules: [Rule], extra: Rule) -> List<List<Rule>> {
+  var found: List<List<Rule>> = [rules + [extra]]
+  for at, rule in rules {
+    if rule.most == rule.fewest { continue }
+    for changed in [
+      Rule { ..rule, fewest: rule.fewest + 1 },
+      Rule { ..rule, most: (rule.most else rule.fewest + 2) - 1 },
+      Rule { ..rule, most: rule.fewest },
+    ] {
+      found.push(rules[..at] + [changed] + rules[at + 1..])
+    }
+  }
+
+  found
+}
+
+test "narrowing a segment never raises its size" (
+  seed: u64,
+  readers: Readers,
+  capacity: SmallCapacity,
+) {
+  set_time_limit(120s)
+  summary = summary_of(seed, capacity, traffic(seed, readers))
+  var rng = random.new(Int(seed >> 2))
+  for _ in 0..10 {
+    rules = random_segment(edit rng)
+    wide = conditions_of(rules)
+    for narrow in narrower_than(rules, random_rule(edit rng)).map(each => conditions_of(each)) {
+      expect summary.segment_size(narrow).value <= summary.segment_size(wide).value
+    }
+  }
 }

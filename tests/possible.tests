@@ -1,6 +1,6 @@
 // A summary knows how many visits fell outside its sample, but not who made them. These tests try
 // every way of sharing those visits among readers, to find which answers are possible.
-import reach { Estimate, Summary }
+import reach { Condition, Estimate, Summary }
 
 type SmallCapacity = Int where 1 <= it <= 3
 type Site = news | sport
@@ -25,6 +25,24 @@ fn audiences(sampled: Audience, unsampled: [Site]) -> List<Audience> {
   found
 }
 
+// A summary of the first few visits, and every audience that could have given it.
+fn summary_and_audiences(seed: u64, capacity: Int, stream: [Visit]) -> (Summary, List<Audience>) {
+  visits = stream.first_items(7)
+  var summary = Summary(seed, capacity)
+  for visit in visits { summary.add([visit.reader], visit.site.name) }
+
+  var sampled = Map<u8, List<Site>>(), unsampled = List<Site>()
+  for visit in visits {
+    if summary.counts_of([visit.reader]) is none {
+      unsampled.push(visit.site)
+    } else {
+      sampled.get_or_insert(visit.reader, []).push(visit.site)
+    }
+  }
+
+  (summary, audiences(sampled.values(), unsampled))
+}
+
 // The estimate is of the sum of an amount over the readers.
 fn expect_possible(found: Estimate, possible: [Audience], amount: fn([Site]) -> Int) {
   answers = Set.of(possible.map(audience => audience.sum(reader => amount(reader))))
@@ -42,20 +60,7 @@ test "a range ends within what's possible, and is exact just when one answer is"
   stream: List<Visit>,
 ) {
   set_time_limit(120s)
-  visits = stream.first_items(7)
-  var summary = Summary(seed, capacity)
-  for visit in visits { summary.add([visit.reader], visit.site.name) }
-
-  var sampled = Map<u8, List<Site>>(), unsampled = List<Site>()
-  for visit in visits {
-    if summary.counts_of([visit.reader]) is none {
-      unsampled.push(visit.site)
-    } else {
-      sampled.get_or_insert(visit.reader, []).push(visit.site)
-    }
-  }
-
-  possible = audiences(sampled.values(), unsampled)
+  (summary, possible) = summary_and_audiences(seed, capacity, stream)
   for site in Site.all {
     expect_possible(summary.exclusive_audience(site.name), possible, reader => {
       one_if(reader.all(other => other == site))
@@ -82,4 +87,45 @@ test "a range ends within what's possible, and is exact just when one answer is"
 
 fn times(reader: [Site], is_news_only: Bool) -> Int {
   reader.count(site => site == :news or not is_news_only)
+}
+
+type FewVisits = Int where 0 <= it <= 2
+data Rule { sites: List<Site>, is_all_but: Bool, fewest: FewVisits, leeway: FewVisits? }
+
+fn Rule.condition(self) -> Condition {
+  names = @sites.map(site => "{site.name}")
+  Condition(
+    if @is_all_but { :all_but(names) } else { :only(names) },
+    @fewest,
+    @leeway.map(leeway => @fewest + leeway),
+  ) catch e {
+    panic("{e}")
+  }
+}
+
+fn Rule.is_met_by(self, reader: [Site]) -> Bool {
+  spare = reader.count(site => @sites.has(site) != @is_all_but) - @fewest
+  0 <= spare <= (@leeway else spare)
+}
+
+fn size_of(audience: Audience, rules: [Rule]) -> Int {
+  audience.count(reader => rules.all(rule => rule.is_met_by(reader)))
+}
+
+// A segment's range may go higher than is possible, since its conditions can contradict each other.
+test "a segment's size is never too low to be possible, and is only exact if one answer is" (
+  seed: u64,
+  capacity: SmallCapacity,
+  stream: List<Visit>,
+  rules: List<Rule>,
+) {
+  set_time_limit(120s)
+  (summary, possible) = summary_and_audiences(seed, capacity, stream)
+  for count in 0..=3 {
+    segment = rules.first_items(count)
+    found = summary.segment_size(segment.map(rule => rule.condition()))
+    answers = Set.of(possible.map(audience => size_of(audience, segment)))
+    expect answers.any(answer => answer <= found.low) and found.high <= summary.visits
+    if found.quality == :exact { expect answers.keys() == [found.value] }
+  }
 }
