@@ -12,6 +12,18 @@ pub fn Summary.segment_size(self, conditions: [Condition]) -> Estimate {
   )
 }
 
+// The share of the keys in one segment that are also in another. Returns none if no key in the base
+// is sampled, which doesn't mean 0%.
+pub fn Summary.share(self, base: [Condition], other: [Condition]) -> Share? {
+  unsampled = @unsampled_visits()
+  both = base + other
+  share.of(
+    share.Keys { sampled: @sampled_in(both), room: room_for(unsampled, both) },
+    share.Keys { sampled: @sampled_in(base), room: room_for(unsampled, base) },
+    @sample.cutoff,
+  )
+}
+
 fn Summary.sampled_in(self, conditions: [Condition]) -> Count {
   var found = 0
   for entry in @sample.keys.iter() {

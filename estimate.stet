@@ -8,7 +8,7 @@ pub const min_support = 30
 
 // A likely range reaches this many standard errors each way, and so misses about one time in
 // twenty.
-const deviations = 2.0
+pub const deviations = 2.0
 
 pub type Count = Int where it >= 0
 
@@ -37,16 +37,18 @@ pub fn Estimate.is_thin(self) -> Bool {
   @quality == :thin
 }
 
-// The flag is part of the text, so that a report can't lose it by accident.
 pub Estimate is Shown {
   fn text(self) -> Text {
-    value = @value.with_commas()
-    range = "{@low.with_commas()} to {@high.with_commas()}"
-    match @quality {
-      :exact => value
-      :supported => "about {value} ({range})"
-      :thin => "about {value} ({range}, thin support)"
-    }
+    @quality.describe(@value.with_commas(), "{@low.with_commas()} to {@high.with_commas()}")
+  }
+}
+
+// The flag is part of the text, so that a report can't lose it by accident.
+internal fn Quality.describe(self, value: Str, range: Str) -> Text {
+  match self {
+    :exact => value
+    :supported => "about {value} ({range})"
+    :thin => "about {value} ({range}, thin support)"
   }
 }
 

@@ -15,6 +15,7 @@ import sorted
 import ./estimate { Count, scales_up }
 import ./sample { Counts, Cutoff, Hash, Sample, add_counts, are_positive, count_of, hash_space }
 import ./segment { has_someone, meets_all, room_for }
+import ./share
 import ./spread
 import ./stream { adding_is_exact, is_sample_of, visits_to_source }
 
@@ -25,6 +26,7 @@ pub type Bin = spread.Bin
 pub type Group = segment.Group
 pub type Condition = segment.Condition
 pub type BadLimits = segment.BadLimits
+pub type Share = share.Share
 
 // The most keys that a summary keeps. Four times the capacity halves the error.
 pub type Capacity = sample.Capacity

@@ -91,3 +91,35 @@ test "the largest counts don't overflow a segment" {
   found = summary.segment_size([Condition(:all_but([]), fewest: n, most: Int.max_value())])
   expect 0 <= found.low <= found.value <= found.high <= summary.visits
 }
+
+fn Summary.share_text(self, base: Str, other: Str) -> Text {
+  found = @share([visited(base)], [visited(other)]) else return "no share"
+  "{found}"
+}
+
+test "a share is of its base, and there's none of an empty one" {
+  summary = six_readers()
+  expect summary.share_text("sport", "news") == "66.7%"
+  expect summary.share_text("news", "sport") == "50.0%"
+  expect summary.share_text("sport", "nowhere") == "0.0%"
+  expect summary.share_text("nowhere", "sport") == "no share"
+}
+
+test "a share has a range and a flag" {
+  found = news_and_sport().share([visited("news")], [visited("sport")]) else panic("no share")
+  expect found.support == 4378 and found.base_support == 11_040 and found.value == 4378.0 / 11_040.0
+  expect found.quality == :supported and "{found}".starts_with("about 39.7% (")
+  expect found.low <= 0.4 <= found.high
+}
+
+test "a base with no sampled reader gives no share, even if its size is exact" {
+  expect with_small_sources().share_text("tiny", "news") == "no share"
+}
+
+test "a share is only exact if no base reader can be outside the sample" {
+  var summary = news_and_sport(), n = 0
+  while summary.counts_of("reader-{n}") is none { n += 1 }
+  summary.add("reader-{n}", "local")
+  expect summary.share_text("local", "news") == "100.0%"
+  expect summary.share_text("news", "nowhere") == "about 0.0% (0.0% to 0.0%, thin support)"
+}
