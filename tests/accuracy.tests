@@ -1,5 +1,5 @@
 // Compares the estimates with the truth over many seeds, each of which draws a different sample.
-import reach { Estimate, Spread, Summary }
+import reach { Condition, Estimate, Spread, Summary }
 
 const readers = 4000
 const capacity = 256
@@ -111,4 +111,47 @@ fn spread_of(truth: [Int], seed: u64) -> Spread {
   var summary = Summary(seed, capacity: 100)
   for reader, visits in truth { summary.add(u64(reader).le_bytes(), "news", visits) }
   summary.spread()
+}
+
+// Reader number n makes n visits to "rank", so that a segment can ask for any number of readers.
+fn ranked_readers(crowd: Int, seed: u64) -> Summary {
+  var summary = Summary(seed, capacity: 100)
+  for n in 1..=crowd { summary.add(u64(n).le_bytes(), "rank", n) }
+  summary
+}
+
+fn first_readers(count: Int) -> List<Condition> {
+  [Condition(:only(["rank"]), most: count) catch e { panic("{e}") }]
+}
+
+test "the ranges of segments and shares hold the truth, even near 0% and 100%" {
+  set_time_limit(120s)
+  crowd = each(101, 103, 106, 112, 135, 200, 1000, 4000)
+  summaries =
+    List.filled_by(seeds, seed => ranked_readers(crowd, u64(seed)) catch e { panic("{e}") })
+  for base in [crowd, crowd / 4] {
+    for part in [0, 1, 2, 7, base / 10, base / 2, base - base / 10, base - 7, base - 1, base] {
+      expect_held(summaries.map(summary => summary.segment_size(first_readers(part))), part)
+
+      truth = F64(part) / F64(base)
+      shares = summaries.filter_map(each => each.share(first_readers(base), first_readers(part)))
+      expect shares.count(found => found.low <= truth <= found.high) >= seeds * 92 / 100
+    }
+  }
+}
+
+test "an overlap and its share are centered on the truth, with ranges that aren't too wide" {
+  set_time_limit(120s)
+  news = [Condition(:only(["news"]), fewest: 1)]
+  sport = [Condition(:only(["sport"]), fewest: 1)]
+  summaries = List.filled_by(seeds, seed => summary_of(:even, u64(seed)) catch e { panic("{e}") })
+  both = List.filled_by(readers, n => n).count(n => n % 3 != 0 and visits_of(:even, n) > 1)
+  expect_calibrated(summaries.map(summary => summary.segment_size(news[..] + sport)), both)
+
+  truth = F64(both) / F64(readers - readers.ceil_div(3))
+  shares = summaries.filter_map(summary => summary.share(news, sport))
+  var total = 0.0
+  for found in shares { total += found.value }
+  expect (total / F64(seeds) - truth).abs() <= 0.01
+  expect shares.all(found => found.quality == :supported and found.high - found.low < 0.15)
 }

@@ -255,6 +255,38 @@ test "a segment's size agrees with the model" (
   }
 }
 
+test "a share agrees with the model" (seed: u64, readers: Readers, capacity: SmallCapacity) {
+  set_time_limit(120s)
+  visits = traffic(seed, readers)
+  summary = summary_of(seed, capacity, visits)
+  model = model_of(seed, capacity, visits)
+  var rng = random.new(Int(seed >> 2))
+  for _ in 0..10 {
+    base = random_segment(edit rng)
+    other = random_segment(edit rng)
+    model.expect_share(summary.share(conditions_of(base), conditions_of(other)), base, other)
+  }
+}
+
+fn Model.expect_share(self, share: reach.Share?, base: [Rule], other: [Rule]) {
+  in_base = @sampled().filter(reader => reader.meets(base))
+  expect (share is none) == in_base.is_empty()
+  found = share else return
+  expect found.base_support == in_base.size
+  expect found.support == in_base.count(reader => reader.meets(other))
+  expect found.value == F64(found.support) / F64(in_base.size)
+  expect 0.0 <= found.low <= found.value <= found.high <= 1.0
+
+  is_weak = found.support < 30 or found.high - found.low > found.value
+  is_exact = @room(base) == 0
+  expect found.quality == if is_exact { :exact } else if is_weak { :thin } else { :supported }
+  if is_exact {
+    everyone = @readers.filter(reader => reader.meets(base))
+    truth = F64(everyone.count(reader => reader.meets(other))) / F64(everyone.size)
+    expect found.low == truth and found.high == truth
+  }
+}
+
 // The segments that add a condition to this one, raise a fewest or lower a most.
 fn narrower_than(rules: [Rule], extra: Rule) -> List<List<Rule>> {
   var found: List<List<Rule>> = [rules + [extra]]
@@ -272,7 +304,7 @@ fn narrower_than(rules: [Rule], extra: Rule) -> List<List<Rule>> {
   found
 }
 
-test "narrowing a segment never raises its size" (
+test "narrowing a segment never raises its size or its share" (
   seed: u64,
   readers: Readers,
   capacity: SmallCapacity,
@@ -283,8 +315,14 @@ test "narrowing a segment never raises its size" (
   for _ in 0..10 {
     rules = random_segment(edit rng)
     wide = conditions_of(rules)
+    base = conditions_of(random_segment(edit rng))
+    wide_share = summary.share(base, wide)
     for narrow in narrower_than(rules, random_rule(edit rng)).map(each => conditions_of(each)) {
       expect summary.segment_size(narrow).value <= summary.segment_size(wide).value
+      match (summary.share(base, narrow), wide_share) {
+        (some(less), some(more)) => expect less.value <= more.value
+        (less, more) => expect less is none and more is none
+      }
     }
   }
 }
