@@ -24,6 +24,12 @@ pub fn Summary.share(self, base: [Condition], other: [Condition]) -> Share? {
   )
 }
 
+// Puts each distinct candidate in order. Each step takes the one that brings the most keys up to
+// this many visits, counting the sources before it. A tie goes to the name that sorts first.
+pub fn Summary.plan(self, candidates: [Text], visits: Visits) -> List<Step> {
+  plan.of(@sample, @unsampled_visits(), candidates, visits)
+}
+
 fn Summary.sampled_in(self, conditions: [Condition]) -> Count {
   var found = 0
   for entry in @sample.keys.iter() {

@@ -13,6 +13,7 @@ import crc
 import siphash
 import sorted
 import ./estimate { Count, scales_up }
+import ./plan
 import ./sample { Counts, Cutoff, Hash, Sample, add_counts, are_positive, count_of, hash_space }
 import ./segment { has_someone, meets_all, room_for }
 import ./share
@@ -27,6 +28,7 @@ pub type Group = segment.Group
 pub type Condition = segment.Condition
 pub type BadLimits = segment.BadLimits
 pub type Share = share.Share
+pub type Step = plan.Step
 
 // The most keys that a summary keeps. Four times the capacity halves the error.
 pub type Capacity = sample.Capacity

@@ -123,3 +123,35 @@ test "a share is only exact if no base reader can be outside the sample" {
   expect summary.share_text("local", "news") == "100.0%"
   expect summary.share_text("news", "nowhere") == "about 0.0% (0.0% to 0.0%, thin support)"
 }
+
+fn Summary.plan_text(self, candidates: [Text], visits: Int) -> List<Text> {
+  @plan(candidates, visits).map(step => "{step.source}: {step.gain}, {step.total}")
+}
+
+test "a plan takes the highest gain each time, and the first name in a tie" {
+  summary = six_readers()
+  candidates: List<Text> = ["sport", "news", "food", "nowhere", "news"]
+  expect summary.plan_text(candidates, 1)
+    == ["news: 4, 4", "food: 2, 6", "nowhere: 0, 6", "sport: 0, 6"]
+  expect summary.plan_text(candidates, 2)
+    == ["news: 2, 2", "sport: 2, 4", "food: 0, 4", "nowhere: 0, 4"]
+  expect summary.plan([], 1).is_empty()
+}
+
+test "a plan's gains and totals have ranges" {
+  [first, second] = news_and_sport().plan(["sport", "news"], 1) else panic("not two steps")
+  expect first.source == "news" and first.gain == first.total
+  expect "{first.gain}" == "about 101,096 (99,280 to 102,929)"
+  expect second.source == "sport" and second.gain.value == 48_936
+  expect "{second.total}" == "about 150,033 (147,820 to 152,262)"
+}
+
+test "the largest counts don't overflow a plan" {
+  var summary = Summary(each(u64(0), 1, 2, 3), 1)
+  for reader in ["ann", "bob", "cy"] {
+    for site in ["news", "sport"] { summary.add(reader, site, Int.max_value() / 6) }
+  }
+
+  n = each(1, Int.max_value() / 3, Int.max_value())
+  expect summary.plan(["sport", "news"], n)[1].total == summary.spread().at_least(n)
+}

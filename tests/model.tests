@@ -326,3 +326,44 @@ test "narrowing a segment never raises its size or its share" (
     }
   }
 }
+
+// Follows the definition of a plan, by asking for the size of every segment that it speaks of.
+fn slow_plan(summary: Summary, candidates: [Text], n: Int) -> List<reach.Step> {
+  var chosen = List<Text>(), steps = List<reach.Step>()
+  for _ in Set.of(candidates) {
+    var choices = List<reach.Step>()
+    for source in candidates.filter(name => not chosen.has(name)) {
+      together = chosen + [source]
+      gain = summary.segment_size([
+        Condition(:only(together), fewest: n),
+        Condition(:only(chosen), most: n - 1),
+      ])
+
+      choices.push(reach.Step { source, gain, total: summary.spread_within(together).at_least(n) })
+    }
+
+    best = choices.sorted_by(step => (-step.gain.value, step.source[..]))[0]
+    chosen.push(best.source)
+    steps.push(best)
+  }
+
+  steps
+}
+
+test "a plan agrees with its definition" (
+  seed: u64,
+  readers: Readers,
+  capacity: SmallCapacity,
+  chosen: List<u8>,  // It may be empty, name a site twice, or name one that had no visit.
+) {
+  set_time_limit(120s)
+  var summary = summary_of(seed, capacity, traffic(seed, readers))
+  summary.add("ann", "tiny")
+  summary.add("bob", "small", 2)
+  some_sites = chosen.map(n => "site {n % (site_count + 1)}")
+  for candidates in [some_sites, some_sites.first_items(2) + ["tiny", "small", "nowhere"]] {
+    for n in [1, 2, 3, 500] {
+      expect summary.plan(candidates, n) == slow_plan(summary, candidates, n)
+    }
+  }
+}

@@ -1,0 +1,89 @@
+// Puts sources in order, each time taking the one that brings the most keys up to some visits.
+//
+// Each step weighs every source that's left. Asking for a segment's size would read the whole
+// sample for each of them, so here a source has a list of just the keys that came to it.
+import ./estimate { Count, Estimate }
+import ./sample { Counts, Cutoff, Sample, Visits }
+
+pub data Step {
+  source: Text,
+  gain: Estimate,   // The keys that only have enough visits once this source is added.
+  total: Estimate,  // The keys that have enough visits to the sources so far.
+}
+
+// `sampled` has each sampled key that came to it, by its position in the sample, with its visits.
+data Candidate { name: Text, sampled: List<(Int, Count)>, unsampled_visits: Count }
+
+// The visits to the sources that have been chosen.
+type Chosen {
+  enough: Visits,
+  cutoff: Cutoff,
+  sampled: List<Count>,  // By each key's position in the sample.
+  unsampled_visits: Count = 0,
+  reached: Count = 0,  // The sampled keys that have enough.
+}
+
+// Takes a sample, and the visits to each source that are outside it.
+pub fn of(sample: Sample, unsampled: Counts, names: [Text], enough: Visits) -> List<Step> {
+  var left = candidates(sample, unsampled, names), steps = List<Step>()
+  var chosen = Chosen { enough, cutoff: sample.cutoff, sampled: List.filled(sample.keys.size, 0) }
+
+  // They're sorted by name, and a tie goes to the first.
+  while left.find_max_by(candidate => chosen.gain_of(candidate).value) is some(at) {
+    decreases left.size
+
+    best = left.remove(at)
+    gain = chosen.gain_of(best)
+    chosen.add(best)
+    steps.push(Step { source: best.name, gain, total: chosen.total() })
+  }
+
+  steps
+}
+
+// Each name once, in sorted order.
+fn candidates(sample: Sample, unsampled: Counts, names: [Text]) -> List<Candidate> {
+  var found = Map.of(names.sorted(), name => {
+    (name, Candidate { name, sampled: [], unsampled_visits: unsampled.get(name) else 0 })
+  })
+
+  for key, entry in sample.keys.iter() {
+    for name, visits in entry.value {
+      if edit found.get(name) is some(candidate) { candidate.sampled.push((key, visits)) }
+    }
+  }
+
+  found.values()
+}
+
+// The size of the segment that has enough visits with this candidate, and too few without it.
+fn Chosen.gain_of(self, candidate: Candidate) -> Estimate {
+  // If one visit is enough, a key that's gained made none to the chosen sources.
+  usable = candidate.unsampled_visits + if @enough == 1 { 0 } else { @unsampled_visits }
+  estimate.of_keys(
+    @sampled_gain(candidate),
+    least: if @enough == 1 and @unsampled_visits == 0 { min(usable, 1) } else { 0 },
+    room: usable / @enough,
+    cutoff: @cutoff,
+  )
+}
+
+fn Chosen.sampled_gain(self, candidate: Candidate) -> Count {
+  candidate.sampled.count(((key, visits)) => @sampled[key] < @enough <= @sampled[key] + visits)
+}
+
+fn Chosen.add(edit self, candidate: Candidate) {
+  @reached += @sampled_gain(candidate)
+  @unsampled_visits += candidate.unsampled_visits
+  for (key, visits) in candidate.sampled { @sampled[key] += visits }
+}
+
+// The same as `at_least` gives for the spread within the chosen sources.
+fn Chosen.total(self) -> Estimate {
+  estimate.of_keys(
+    @reached,
+    least: if @enough == 1 { min(@unsampled_visits, 1) } else { 0 },
+    room: @unsampled_visits / @enough,
+    cutoff: @cutoff,
+  )
+}
