@@ -3,6 +3,14 @@ part of reach
 
 // The number of keys that meet all of these conditions.
 pub fn Summary.segment_size(self, conditions: [Condition]) -> Estimate {
+  claim scales_up(
+    result,
+    @sampled_count(conditions),
+    if segment.must_have_someone(@unsampled_visits(), conditions) { 1 } else { 0 },
+    room_for(@unsampled_visits(), conditions),
+    @sample.cutoff,
+  )
+
   unsampled = @unsampled_visits()
   estimate.of_keys(
     @sampled_in(conditions),
@@ -15,6 +23,14 @@ pub fn Summary.segment_size(self, conditions: [Condition]) -> Estimate {
 // The share of the keys in one segment that are also in another. Returns none if no key in the base
 // is sampled, which doesn't mean 0%.
 pub fn Summary.share(self, base: [Condition], other: [Condition]) -> Share? {
+  claim @unsampled_visits() returns _ and room_for(@unsampled_visits(), base) returns _
+  claim (result is none) == (@sampled_count(base) == 0)
+  claim if result is some(found) {
+    found.support == @sampled_count(base + other)
+      and found.base_support == @sampled_count(base)
+      and (found.quality == :exact) == (room_for(@unsampled_visits(), base) == 0)
+  }
+
   unsampled = @unsampled_visits()
   both = base + other
   share.of(
@@ -31,8 +47,16 @@ pub fn Summary.plan(self, candidates: [Text], visits: Visits) -> List<Step> {
 }
 
 fn Summary.sampled_in(self, conditions: [Condition]) -> Count {
+  spec entries = @sample.keys.entries()
+
+  claim result == @sampled_count(conditions)
+
   var found = 0
-  for entry in @sample.keys.iter() {
+  for at, entry in @sample.keys.iter() {
+    invariant _rest.is_valid() and not _rest.is_reversed()
+    invariant at <= entries.size and identical(_rest.entries(), entries[at..])
+    invariant found == entries[..at].count(done => segment.is_in(done.value, conditions))
+
     if meets_all(entry.value, conditions) { found += 1 }
   }
 
@@ -40,11 +64,38 @@ fn Summary.sampled_in(self, conditions: [Condition]) -> Count {
 }
 
 // The visits to each source by all the keys outside the sample together.
-fn Summary.unsampled_visits(self) -> Counts {
+internal fn Summary.unsampled_visits(self) -> Counts {
+  spec entries = @sample.keys.entries()
+
+  claim every source: Text {
+    count_of(result, source)
+      == count_of(@visits_by_source, source) - entries.sum(entry => count_of(entry.value, source))
+  }
+
   var unsampled = copy @visits_by_source
-  for entry in @sample.keys.iter() {
-    for source, visits in entry.value { unsampled[source] -= visits }
+  for at, entry in @sample.keys.iter() {
+    invariant _rest.is_valid() and not _rest.is_reversed()
+    invariant at <= entries.size and identical(_rest.entries(), entries[at..])
+    invariant every source: Text {
+      count_of(unsampled, source)
+        == count_of(@visits_by_source, source)
+          - entries[..at].sum(done => count_of(done.value, source))
+    }
+
+    subtract_counts(edit unsampled, entry.value)
   }
 
   unsampled
+}
+
+fn subtract_counts(edit counts: Counts, less: Counts) {
+  claim every source: Text {
+    count_of(counts, source) == count_of(old counts, source) - count_of(less, source)
+  }
+
+  for source, visits in less { counts[source] -= visits }
+}
+
+internal spec fn Summary.sampled_count(self, conditions: [Condition]) -> Int {
+  @sample.keys.entries().count(entry => segment.is_in(entry.value, conditions))
 }

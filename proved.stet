@@ -1,12 +1,21 @@
 // The rules that span many calls. This file is only here for its proofs, and users can't import it.
-part proofs/audiences, proofs/counting, proofs/spreads, proofs/travel
+part proofs/audiences
+part proofs/counting
+part proofs/narrowing
+part proofs/segments
+part proofs/spreads
+part proofs/travel
 
 import sorted
-import ./estimate { scales_up }
+import ./estimate { scales_up, scaling_keeps_order }
 import ./reach { Estimate, Saved, SavedSource, Summary, events_add_up, events_of, hash_of, restore }
 import ./sample {
   Capacity, Counts, Sample, Visits, are_positive, count_in, count_of, hash_space, no_more_keys,
   total_of, total_within,
+}
+import ./segment {
+  Condition, are_enough_for, is_enough_alone, is_in, is_room, is_usable, is_within_limits,
+  must_have_someone, room_for, total_where, usable_total, usable_within,
 }
 import ./spread { Bin, Spread }
 import ./stream {

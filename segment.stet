@@ -55,21 +55,36 @@ fn Condition.allows(self, visits: Int) -> Bool {
 
 // Whether a key with these visits is in the segment.
 pub fn meets_all(counts: Counts, segment: [Condition]) -> Bool {
+  claim result == is_in(counts, segment)
+
   segment.all(condition => condition.allows(visits_where(counts, name => condition.covers(name))))
 }
 
 // Takes the visits that some keys made between them, and returns how many of those keys can be in
 // the segment, at most.
 pub fn room_for(visits: Counts, segment: [Condition]) -> Count {
+  claim is_room(result, visits, segment)
+
   // Without this, "at most 0 to all but sport" would have more room than sport's exclusive
   // audience.
   var usable = copy visits
   usable.retain((source, _) => not shuts_out(segment, source))
 
   var room = visits_where(usable, _ => true)
-  for condition in segment {
+  for at, condition in segment {
+    invariant room <= usable_total(visits, segment)
+    invariant every done in segment[..at] {
+      done.fewest == 0 or room <= usable_within(visits, segment, done) / done.fewest
+    }
+
+    invariant room == usable_total(visits, segment) or any done in segment[..at] {
+      done.fewest > 0 and room == usable_within(visits, segment, done) / done.fewest
+    }
+
     if condition.fewest > 0 {
-      room = min(room, visits_where(usable, name => condition.covers(name)) / condition.fewest)
+      within = visits_where(usable, name => condition.covers(name))
+      prove within == usable_within(visits, segment, condition)
+      room = min(room, within / condition.fewest)
     }
   }
 
@@ -84,6 +99,8 @@ fn shuts_out(segment: [Condition], source: Str) -> Bool {
 // Takes the visits that some keys made between them, and returns whether one of those keys has to
 // be in the segment. That's so if one visit is enough, and all of them together aren't too many.
 pub fn has_someone(visits: Counts, segment: [Condition]) -> Bool {
+  claim result == must_have_someone(visits, segment)
+
   meets_all(visits, segment)
     and visits.any((source, count) => count > 0 and one_visit_is_enough(segment, source))
 }
@@ -93,10 +110,62 @@ fn one_visit_is_enough(segment: [Condition], source: Str) -> Bool {
 }
 
 fn visits_where(counts: Counts, is_counted: fn(Text) -> Bool) -> Int {
+  claim result == total_where(counts, is_counted)
+
   var total = 0
   for source, visits in counts {
     if is_counted(source) { total += visits }
   }
 
   total
+}
+
+// The claims are written in terms of these definitions, which are never compiled.
+
+pub spec fn total_where(counts: Counts, is_counted: fn(Text) -> Bool) -> Int {
+  counts.entry_list().sum(entry => if is_counted(entry.key) { entry.value } else { 0 })
+}
+
+pub spec fn is_within_limits(visits: Int, condition: Condition) -> Bool {
+  condition.fewest <= visits and not (condition.most is some(most) and most < visits)
+}
+
+pub spec fn is_in(counts: Counts, segment: [Condition]) -> Bool {
+  every condition in segment {
+    is_within_limits(total_where(counts, source => condition.covers(source)), condition)
+  }
+}
+
+pub spec fn is_usable(source: Text, segment: [Condition]) -> Bool {
+  every condition in segment { condition.most != 0 or not condition.covers(source) }
+}
+
+pub spec fn usable_total(visits: Counts, segment: [Condition]) -> Int {
+  total_where(visits, source => is_usable(source, segment))
+}
+
+pub spec fn usable_within(visits: Counts, segment: [Condition], condition: Condition) -> Int {
+  total_where(visits, source => is_usable(source, segment) and condition.covers(source))
+}
+
+// The visits are enough for this many keys of the segment.
+pub spec fn are_enough_for(keys: Int, visits: Counts, segment: [Condition]) -> Bool {
+  keys <= usable_total(visits, segment) and every condition in segment {
+    condition.fewest == 0 or keys <= usable_within(visits, segment, condition) / condition.fewest
+  }
+}
+
+pub spec fn is_room(room: Int, visits: Counts, segment: [Condition]) -> Bool {
+  are_enough_for(room, visits, segment) and not are_enough_for(room + 1, visits, segment)
+}
+
+pub spec fn must_have_someone(visits: Counts, segment: [Condition]) -> Bool {
+  is_in(visits, segment)
+    and any entry in visits.entry_list() { entry.value > 0 and is_enough_alone(entry.key, segment) }
+}
+
+pub spec fn is_enough_alone(source: Text, segment: [Condition]) -> Bool {
+  every condition in segment {
+    condition.fewest == 0 or (condition.fewest == 1 and condition.covers(source))
+  }
 }

@@ -10,9 +10,9 @@ pub type Share {
   pub readonly support: Int,       // The number of sampled keys that are in both.
   pub readonly base_support: Int,  // The number of sampled keys in the base.
   pub readonly quality: Quality,
-}
+} where 0.0 <= low <= value <= high <= 1.0
   claim 0 <= @support <= @base_support and @base_support > 0
-  claim 0.0 <= @low <= @value <= @high <= 1.0
+  claim @value == F64(@support) / F64(@base_support)
   claim if @quality == :exact { @low == @high }
   claim if @quality == :supported { @support >= 30 and @high - @low <= @value }
   claim if @quality == :thin { @support < 30 or @high - @low > @value }
@@ -48,7 +48,6 @@ pub fn of(both: Keys, base: Keys, cutoff: Cutoff) -> Share? {
   claim if result is some(share) {
     share.support == both.sampled
       and share.base_support == base.sampled
-      and share.value == F64(both.sampled) / F64(base.sampled)
       and (share.quality == :exact) == (base.room == 0)
   }
 

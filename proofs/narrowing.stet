@@ -1,0 +1,125 @@
+// Asking more of a segment's keys never raises its size, or its share of a base.
+part of proved
+
+// It has each of the other's conditions, perhaps with a higher fewest or a lower most, and may have
+// more.
+spec fn is_narrower(narrow: [Condition], wide: [Condition]) -> Bool {
+  every loose in wide {
+    any strict in narrow { is_stricter(strict, loose) }
+  }
+}
+
+spec fn is_stricter(strict: Condition, loose: Condition) -> Bool {
+  (every source: Text { strict.covers(source) == loose.covers(source) })
+    and strict.fewest >= loose.fewest
+    and if loose.most is some(most) { strict.most is some(lower) and lower <= most } else { true }
+}
+
+pub proof fn narrowing_never_raises_size(
+  summary: Summary,
+  stream: [Event],
+  keys: [u64],
+  narrow: [Condition],
+  wide: [Condition],
+) {
+  require summary.summarizes(stream), are_keys_of(keys, stream), is_narrower(narrow, wide)
+
+  claim if summary.segment_size(narrow) returns less and summary.segment_size(wide) returns more {
+    less.value <= more.value
+  }
+
+  fewer_are_sampled(summary, narrow, wide)
+  scaling_keeps_order(
+    summary.sampled_count(narrow),
+    summary.sampled_count(wide),
+    summary.sample.cutoff,
+  )
+  if summary.unsampled_visits() returns outside {
+    unsampled_visits_are_true(summary, stream, keys)
+    prove every entry in outside.entry_list() { entry.value == count_of(outside, entry.key) >= 0 }
+    if must_have_someone(outside, narrow) { someone_stays(outside, narrow, wide) }
+    if room_for(outside, narrow) returns less and room_for(outside, wide) returns more {
+      room_stays(outside, narrow, wide, less)
+      prove less <= more
+    }
+  }
+}
+
+// A share's value is the first of these counts over the second.
+pub proof fn narrowing_never_raises_share(
+  summary: Summary,
+  base: [Condition],
+  narrow: [Condition],
+  wide: [Condition],
+) {
+  require is_narrower(narrow, wide)
+
+  claim if summary.share(base, narrow) returns some(less)
+      and summary.share(base, wide) returns some(more) {
+    less.support <= more.support and less.base_support == more.base_support
+  }
+
+  prove every entry in summary.sample.keys.entries() {
+    if is_in(entry.value, base + narrow) { is_in(entry.value, base + wide) }
+  } by {
+    key_stays(entry.value, narrow, wide)
+  }
+}
+
+proof fn fewer_are_sampled(summary: Summary, narrow: [Condition], wide: [Condition]) {
+  require is_narrower(narrow, wide)
+
+  claim summary.sampled_count(narrow) <= summary.sampled_count(wide)
+
+  prove every entry in summary.sample.keys.entries() {
+    if is_in(entry.value, narrow) { is_in(entry.value, wide) }
+  } by {
+    key_stays(entry.value, narrow, wide)
+  }
+}
+
+proof fn key_stays(counts: Counts, narrow: [Condition], wide: [Condition]) {
+  require is_narrower(narrow, wide)
+
+  claim if is_in(counts, narrow) { is_in(counts, wide) }
+
+  prove every loose in wide {
+    every strict in narrow {
+      if is_stricter(strict, loose) {
+        total_where(counts, source => strict.covers(source))
+          == total_where(counts, source => loose.covers(source))
+      }
+    }
+  }
+}
+
+proof fn someone_stays(visits: Counts, narrow: [Condition], wide: [Condition]) {
+  require is_narrower(narrow, wide), must_have_someone(visits, narrow)
+
+  claim must_have_someone(visits, wide)
+
+  key_stays(visits, narrow, wide)
+  prove every source: Text {
+    if is_enough_alone(source, narrow) { is_enough_alone(source, wide) }
+  }
+}
+
+proof fn room_stays(visits: Counts, narrow: [Condition], wide: [Condition], room: Int) {
+  require is_narrower(narrow, wide), are_enough_for(room, visits, narrow)
+  require every entry in visits.entry_list() { entry.value >= 0 }
+
+  claim are_enough_for(room, visits, wide)
+
+  prove every source: Text {
+    if is_usable(source, narrow) { is_usable(source, wide) }
+  }
+
+  prove usable_total(visits, narrow) <= usable_total(visits, wide)
+  prove every loose in wide {
+    every strict in narrow {
+      if is_stricter(strict, loose) {
+        0 <= usable_within(visits, narrow, strict) <= usable_within(visits, wide, loose)
+      }
+    }
+  }
+}
