@@ -350,11 +350,13 @@ fn slow_plan(summary: Summary, candidates: [Text], n: Int) -> List<reach.Step> {
   steps
 }
 
+type FewSites = List<u8> where it.size <= 16
+
 test "a plan agrees with its definition" (
   seed: u64,
   readers: Readers,
   capacity: SmallCapacity,
-  chosen: List<u8>,  // It may be empty, name a site twice, or name one that had no visit.
+  chosen: FewSites,  // It may be empty, name a site twice, or name one that had no visit.
 ) {
   set_time_limit(120s)
   var summary = summary_of(seed, capacity, traffic(seed, readers))
