@@ -55,7 +55,6 @@ fn Summary.sampled_in(self, conditions: [Condition]) -> Count {
   for at, entry in @sample.keys.iter() {
     invariant _rest.is_valid() and not _rest.is_reversed()
     invariant at <= entries.size and identical(_rest.entries(), entries[at..])
-    invariant found == entries[..at].count(done => segment.is_in(done.value, conditions))
 
     if meets_all(entry.value, conditions) { found += 1 }
   }

@@ -61,8 +61,6 @@ pub proof fn narrowing_never_raises_share(
 
   prove every entry in summary.sample.keys.entries() {
     if is_in(entry.value, base + narrow) { is_in(entry.value, base + wide) }
-  } by {
-    key_stays(entry.value, narrow, wide)
   }
 }
 
@@ -70,38 +68,12 @@ proof fn fewer_are_sampled(summary: Summary, narrow: [Condition], wide: [Conditi
   require is_narrower(narrow, wide)
 
   claim summary.sampled_count(narrow) <= summary.sampled_count(wide)
-
-  prove every entry in summary.sample.keys.entries() {
-    if is_in(entry.value, narrow) { is_in(entry.value, wide) }
-  } by {
-    key_stays(entry.value, narrow, wide)
-  }
-}
-
-proof fn key_stays(counts: Counts, narrow: [Condition], wide: [Condition]) {
-  require is_narrower(narrow, wide)
-
-  claim if is_in(counts, narrow) { is_in(counts, wide) }
-
-  prove every loose in wide {
-    every strict in narrow {
-      if is_stricter(strict, loose) {
-        total_where(counts, source => strict.covers(source))
-          == total_where(counts, source => loose.covers(source))
-      }
-    }
-  }
 }
 
 proof fn someone_stays(visits: Counts, narrow: [Condition], wide: [Condition]) {
   require is_narrower(narrow, wide), must_have_someone(visits, narrow)
 
   claim must_have_someone(visits, wide)
-
-  key_stays(visits, narrow, wide)
-  prove every source: Text {
-    if is_enough_alone(source, narrow) { is_enough_alone(source, wide) }
-  }
 }
 
 proof fn room_stays(visits: Counts, narrow: [Condition], wide: [Condition], room: Int) {

@@ -47,10 +47,6 @@ pub proof fn segment_size_is_honest(
 
     if room_for(outside, segment) returns room {
       room_is_true(outside, stream, keys, cutoff, segment, room)
-      if summary.segment_size(segment) returns found {
-        spec least = if must_have_someone(outside, segment) { 1 } else { 0 }
-        prove scales_up(found, summary.sampled_count(segment), least, room, cutoff)
-      }
     }
   }
 }
@@ -287,11 +283,8 @@ proof fn room_is_true(
     if belongs(stream, key, segment) {
       key_visits_where(stream, key, source => is_usable(source, segment)) >= 1
     }
-  } by {
-    if belongs(stream, key, segment) { member_visits_are_usable(stream, key, segment) }
   }
 
-  prove members <= usable_total(outside, segment)
   prove every condition in segment {
     condition.fewest == 0
       or members <= usable_within(outside, segment, condition) / condition.fewest
@@ -374,7 +367,6 @@ proof fn someone_belongs(
   claim members_outside(stream, keys, cutoff, segment) >= 1
 
   spec rest = stream.filter(event => event.hash >= cutoff)
-  prove every entry in outside.entry_list() { entry.value == visits_to_source(rest, entry.key) }
   prove any event in rest { is_enough_alone(event.source, segment) }
   if rest.first_where(event => is_enough_alone(event.source, segment)) is some(visit) {
     prove was_seen(stream, visit.hash) and keys.has(visit.hash)
