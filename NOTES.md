@@ -18,8 +18,8 @@ None.
 9. A spread within some sources takes no count or total from the others.
 10. Adding a condition, raising a fewest or lowering a most never raises a segment's estimated size,
     or its share of a given base.
-11. A segment that asks for the reach, at least n visits or exactly n, within any sources, or for one
-    source's exclusive audience, gets the same estimate as the call for that, however it's worded.
+11. A segment that asks for the reach, at least n visits or exactly n, within any sources, or for
+    one source's exclusive audience, gets the same estimate as the call for that, in any wording.
 
 ## Other rules
 - A source that has had no visit isn't an error. It has exactly no visits and no audience.

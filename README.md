@@ -45,6 +45,7 @@ demo/main.stet is a longer example, which `stet build demo/main.stet -o tmp/demo
 | `merge(other)` | Adds another summary. It fails if that has a different seed or a smaller capacity. To combine different capacities, merge into the smallest. |
 | `spread()`, `spread_within(sources)` | Returns a `Spread` of the visits to all the sources, or to some. |
 | `exclusive_audience(source)` | Estimates the keys that came to this source and no other. |
+| `segment_size(conditions)`, `share(base, other)`, `plan(candidates, n)` | Compare sources. See below. |
 | `counts_of(key)` | Returns a key's exact visits per source, or none if it's outside the sample. |
 | `visits`, `visits_to(source)`, `sources()` | Exact totals and names, over all keys. |
 | `seed`, `capacity()`, `retained()` | Its settings, and the number of keys that it holds. |
@@ -79,6 +80,59 @@ A count's typical error is 1/√support, so 0.8% for the reach at the default ca
 allows for very busy keys, such as crawlers, that the sample may have missed. It's wide, and so
 flagged, when a cap removes only a few percent of the visits.
 
+## Comparing sources
+
+Don't subtract one estimate from another, which loses the range and the flag. Ask for what you want
+instead. With `Condition` imported too, the first example can go on:
+
+```stet
+  on_news = Condition(:only(["news"]), fewest: 1)
+  on_sport = Condition(:only(["sport"]), fewest: 1)
+  Console.print("On both: {news.segment_size([on_news, on_sport])}")
+  if news.share([on_news], [on_sport]) is some(share) {
+    Console.print("News readers who are on sport: {share}")
+  }
+
+  for step in news.plan(["sport", "news"], 1) {
+    Console.print("Add {step.source}: {step.gain}, for a total of {step.total}")
+  }
+```
+
+```
+On both: about 40,091 (38,946 to 41,251)
+News readers who are on sport: about 39.7% (38.7% to 40.6%)
+Add news: about 101,096 (99,280 to 102,929), for a total of about 101,096 (99,280 to 102,929)
+Add sport: about 48,936 (47,672 to 50,217), for a total of about 150,033 (147,820 to 152,262)
+```
+
+**Segments.** `Condition(group, fewest = 0, most = none)` limits a key's visits to a group of
+sources, in total. The group is `:only(names)` or `:all_but(names)`. It may be empty, a name given
+twice counts once, and an unknown source has no visits. A negative number, or a most below the
+fewest, fails with `BadLimits`.
+
+A segment is the keys that meet all of a list of conditions, so `[]` is every key that had a visit.
+`segment_size` returns an `Estimate`. Outside the sample, it allows no more keys than there are
+visits, nor more than a group's visits divided by its fewest. If that leaves room for nobody, it's
+exact. It doesn't notice every certain answer, so conditions that contradict each other can give a
+thin "about 0". A segment that asks what a spread's count or `exclusive_audience` does gets the same
+estimate.
+
+**Shares.** `share(base, other)` estimates what share of one segment is also in another. It returns
+none if no key of the base is sampled, which isn't 0%. A `Share` has a `value`, `low` and `high`
+from 0 to 1, and a `quality` and `is_thin()` as an estimate does. Its value is its `support`, the
+sampled keys in both, over its `base_support`. It's only exact if there's no room for a key of the
+base outside the sample. It prints with the value rounded to the nearest 0.1%, halves up, and the
+range rounded outward.
+
+**Plans.** `plan(candidates, n)` returns a `Step` for each distinct candidate, with its `source`,
+`gain` and `total`. The gain is the size of the segment that has n visits or more with this source,
+and fewer with just those before it. Each step takes the gain with the highest value, even a thin
+one or zero, and a tie goes to the name that sorts first. The total is `at_least(n)` within the
+sources so far.
+
+- Each number is estimated alone, so the gains needn't add up to the totals.
+- The winner of a close choice tends to be overestimated, since luck in the sample helped it win.
+
 ## Limits
 
 - Keys are known by a 63-bit hash, and two with the same hash count as one. With a billion keys and
@@ -90,6 +144,9 @@ flagged, when a cap removes only a few percent of the visits.
 - Memory grows with the capacity, the number of sources and the sources that each sampled key came
   to, and not with the stream. On one core, a billion visits by 500 million keys took 24 seconds and
   at most 14 MB at the default capacity, and saved as 300 KB.
+- A segment or a share reads the sample for each condition, and a plan weighs every candidate at
+  each step. At the default capacity, a plan of 300 sources took 50 ms, for a million readers who
+  each came to three.
 
 ## What's proved
 
@@ -122,6 +179,19 @@ Of every estimate, whether it's from `spread()`, `spread_within` or `exclusive_a
 - `at_least(n).value` never rises with n, and nor does `removed_by_cap(cap).value` with the cap.
 - The histogram has one bin for each number of visits that a sampled key has, in order.
 
+Of segments and shares:
+
+- A condition is refused for just the reasons above, and otherwise has the group and limits given.
+- A size's support, and a share's two counts, are the sampled keys that really meet the conditions.
+  There's no share just when none of them is in the base.
+- A size or a share that's called `:exact` is the truth, and all are exact until a key is discarded.
+  Any other is flagged by the rule above.
+- A size is its support scaled up, and it and its range are kept within the room outside the sample.
+- Adding a condition, raising a fewest or lowering a most never raises a size's value, or the
+  fraction that's a share's value.
+
+That a share's value is within its range, and that from 0% to 100%, is checked on every call.
+
 ## What's only tested
 
 - That supported estimates center on the truth. That's tried over 200 seeds, for an even and a
@@ -129,6 +199,11 @@ Of every estimate, whether it's from `spread()`, `spread_within` or `exclusive_a
 - That a range holds the truth about 19 times in 20, even if it's thin. That's also tried with
   crawlers, from just past the capacity to ten times it. The claims alone would allow a range that's
   far too narrow, and so a thin estimate that's called supported.
+- That the ranges of segments and shares hold the truth too, including shares near 0% and 100%, and
+  how a share is rounded for printing.
+- That a segment gets the same estimate as a spread or an exclusive audience, in several wordings.
+- All of a plan. It's compared with a slow one that asks for each gain and total by its definition,
+  and test/large_plan.stet times a large one.
 - The hash, which is SipHash-2-4.
 - That damaged bytes are refused, that equal summaries give the same bytes, and that bytes from the
   first version still load.
