@@ -1,7 +1,11 @@
 # Notes
 
 ## Open questions about the spec
-None.
+- Should a summary take in a smaller one that has discarded a key which it would have to keep? The
+  ticket on merging small sites lists no such refusal, but that key's counts are gone, so the merge
+  would break rules 3 and 6, and its saved bytes wouldn't load. For now just those merges are
+  refused. An example is 2,000 readers at a capacity of 1,024, merged into an empty default summary.
+  Accepting them means giving up those rules, and thinning the whole sample to the small site's rate.
 
 ## Rules that must always hold
 1. A retained key's counts are exact, for every source.
@@ -20,8 +24,11 @@ None.
     or its share of a given base.
 11. A segment that asks for the reach, at least n visits or exactly n, within any sources, or for
     one source's exclusive audience, gets the same estimate as the call for that, in any wording.
+12. A merge never changes the receiving summary's capacity, and one that's refused changes nothing.
 
 ## Other rules
+- A smaller summary is refused just when reading both streams together, at the receiver's capacity,
+  would retain a key that it has discarded. A different seed or too many visits is reported first.
 - A source that has had no visit isn't an error. It has exactly no visits and no audience.
 - A cap is on a key's visits to all the sources of its spread together.
 - Only the sampled keys that lose visits to a cap count as its estimate's support.
