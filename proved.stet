@@ -101,7 +101,7 @@ pub fn change_later(edit sample: Sample, stream: [Event], changes: [Change]) {
 
     match change {
       :add(event) => sample.add(event.hash, event.source, event.visits)
-      :merge(other) => if other.capacity >= sample.capacity { sample.merge(other) }
+      :merge(other) => if sample.can_merge(other) { sample.merge(other) }
     }
   }
 }

@@ -45,13 +45,16 @@ TooManyVisits is Shown {
   fn text(self) -> Text { "a summary can't hold more than {Int.max_value()} visits" }
 }
 
-pub type Mismatch = different_seed | smaller_capacity
+pub type Mismatch =
+  | different_seed
+  | smaller_capacity  // The other summary is smaller, and has discarded a key that this one needs.
 
 Mismatch is Shown {
   fn text(self) -> Text {
     match self {
       :different_seed => "summaries with different seeds can't be merged"
-      :smaller_capacity => "a summary can't be merged into one with a larger capacity"
+      :smaller_capacity =>
+        "the smaller summary has discarded keys that the larger one would have to keep"
     }
   }
 }
@@ -95,11 +98,12 @@ pub fn Summary.add(edit self, key: [u8], source: Str, visits: Visits = 1) fails 
 }
 
 // Adds all that another summary has read, as if this one had read it too. Sources with the same
-// name are the same source. If it fails, nothing has changed.
+// name are the same source. The other's capacity may be smaller, unless it has discarded a key that
+// this one would then have retained. If it fails, nothing has changed.
 pub fn Summary.merge(edit self, other: Summary) fails Mismatch | TooManyVisits {
   claim succeeds
     == (other.seed == old @seed
-      and other.capacity() >= (old self).capacity()
+      and (old @sample).can_merge(other.sample)
       and old @visits + other.visits <= Int.max_value())
   claim if fails { identical(self, old self) }
   claim if succeeds { @seed == old @seed and @visits == old @visits + other.visits }
@@ -111,8 +115,9 @@ pub fn Summary.merge(edit self, other: Summary) fails Mismatch | TooManyVisits {
   }
 
   if other.seed != @seed { fail Mismatch.different_seed }
-  if other.capacity() < @capacity() { fail Mismatch.smaller_capacity }
-  @visits = @visits.checked_add(other.visits) else fail TooManyVisits {}
+  visits = @visits.checked_add(other.visits) else fail TooManyVisits {}
+  if not @sample.can_merge(other.sample) { fail Mismatch.smaller_capacity }
+  @visits = visits
   add_counts(edit @visits_by_source, other.visits_by_source)
   @sample.merge(other.sample)
 }

@@ -66,7 +66,10 @@ test "a summary that wouldn't merge correctly is refused" {
   summary.add("ann", "news")
   before = copy summary
   expect summary.merge(Summary(seed + 1, 8)) fails Mismatch.different_seed
-  expect summary.merge(Summary(seed, 7)) fails Mismatch.smaller_capacity
+
+  var overflowed = Summary(seed, 6)
+  for reader in 0..8 { overflowed.add("reader {reader}", "sport") }
+  expect summary.merge(overflowed) fails Mismatch.smaller_capacity
   expect summary == before
 }
 

@@ -48,9 +48,21 @@ pub fn Sample.add(edit self, hash: Hash, source: Str, visits: Visits) {
   trim(edit @keys, edit @cutoff, @capacity)
 }
 
-// A smaller sample can't be merged in, since it may have discarded keys that belong in this one.
+// Returns false if the other has discarded a key that would belong in the merged sample. That's so
+// when the two have too few keys below its cutoff to fill this one.
+pub fn Sample.can_merge(self, other: Sample) -> Bool {
+  if other.capacity >= @capacity or other.cutoff >= @cutoff { return true }
+
+  var known = @keys.iter().less_than(other.cutoff).count()
+  for entry in other.keys.iter() {
+    if not @keys.has(entry.key) { known += 1 }
+  }
+
+  known >= @capacity
+}
+
 pub fn Sample.merge(edit self, other: Sample) {
-  require other.capacity >= @capacity
+  proved require @can_merge(other)
 
   claim @is_after_merge(old self, other)
 

@@ -78,3 +78,20 @@ test "a key that one side discarded isn't kept with only the other's counts" {
   sparse.merge(full)
   expect sparse.cutoff == 3 and sparse.keys.keys() == [1, 2]
 }
+
+test "a smaller sample that has discarded a hash needs enough others below it to fill this one" {
+  var small = Sample(2), large = Sample(3)
+  for hash in [10, 20, 30] { small.add(u64(hash), "local", 1) }
+  expect not large.can_merge(small)
+
+  // A hash that both have counts once, and one at the cutoff or above it doesn't count.
+  for hash in [10, 30, 40] {
+    large.add(u64(hash), "news", 1)
+    expect not large.can_merge(small)
+  }
+
+  large.add(29, "news", 1)
+  expect large.can_merge(small)
+  large.merge(small)
+  expect large.cutoff == 30 and large.keys.keys() == [10, 20, 29]
+}

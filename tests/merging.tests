@@ -1,0 +1,138 @@
+// Worked examples of merging summaries with different capacities.
+import reach { Condition, Mismatch, Summary, TooManyVisits }
+
+const seed = 2027
+
+fn small_summary() -> Summary {
+  var summary = Summary(seed, 2)
+  summary.add("Ann", "local")
+  summary.add("Cy", "local", 2)
+  summary
+}
+
+// The merged summary of README.md's first example.
+fn network() -> Summary {
+  var news = Summary(seed), sport = Summary(seed)
+  for n in 0..100_000 { news.add("reader-{n}", "news", visits: 1 + n % 2) }
+  for n in 60_000..150_000 { sport.add("reader-{n}", "sport") }
+  news.merge(sport)
+  news
+}
+
+fn local_site(readers: Int, capacity: Int = 1024) -> Summary {
+  var summary = Summary(seed, capacity)
+  for n in 149_500..149_500 + readers { summary.add("reader-{n}", "local") }
+  summary
+}
+
+fn Summary.reach_text(self) -> Text { "{@spread().reach()}" }
+
+// Merges a summary that has to be refused, and returns the message.
+fn refusal(edit summary: Summary, other: Summary) -> Text {
+  before = summary.to_bytes()
+  summary.merge(other) catch e {
+    expect summary.to_bytes() == before
+    return "{e}"
+  }
+
+  panic("the merge was accepted")
+}
+
+test "a summary takes in a smaller one, which is left as it was" {
+  var summary = Summary(seed, 10)
+  summary.add("Ann", "news", 3)
+  summary.add("Bob", "news")
+  small = small_summary()
+  before = small.to_bytes()
+  summary.merge(small)
+  expect summary.capacity() == 10 and summary.retained() == 3
+  expect summary.visits == 7 and summary.visits_to("local") == 3
+  expect summary.counts_of("Ann") == Map.of_pairs([("news", 3), ("local", 1)])
+  expect summary.reach_text() == "3" and "{summary.exclusive_audience("local")}" == "1"
+  expect small.to_bytes() == before
+}
+
+test "after a smaller summary is loaded and merged, the receiver still has its own room" {
+  var summary = Summary(seed)
+  summary.merge(Summary.from_bytes(small_summary().to_bytes()))
+  expect summary.capacity() == 16_384 and summary.reach_text() == "2"
+  for n in 0..100 { summary.add("reader-{n}", "news") }
+  expect summary.reach_text() == "102"
+  expect Summary.from_bytes(summary.to_bytes()).reach_text() == "102"
+}
+
+test "a smaller summary's keys can push out the receiver's" {
+  var summary = Summary(seed, 3)
+  summary.add("Ann", "news", 3)
+  summary.add("Bob", "news")
+  summary.add("Di", "news", 2)
+  summary.merge(small_summary())
+  expect summary.capacity() == 3 and summary.visits == 9 and summary.retained() == 3
+  expect summary.counts_of("Bob") == Map.of_pairs([("news", 1)])
+  expect summary.counts_of("Cy") == Map.of_pairs([("local", 2)])
+  expect summary.counts_of("Di") == Map.of_pairs([("news", 2)])
+  expect summary.counts_of("Ann") is none
+  expect summary.reach_text() == "about 4 (4 to 5, thin support)"
+}
+
+test "an empty summary of the least capacity changes nothing" {
+  var summary = network()
+  before = summary.to_bytes()
+  summary.merge(Summary(seed, 1))
+  expect summary.to_bytes() == before
+}
+
+test "a network keeps its whole sample when it takes in a small site" {
+  var summary = network()
+  summary.merge(local_site(900))
+  expect summary.reach_text() == "about 150,345 (148,127 to 152,579)"
+  expect "{summary.exclusive_audience("local")}" == "about 376 (265 to 505)"
+
+  on_both = [Condition(:only(["sport"]), fewest: 1), Condition(:only(["local"]), fewest: 1)]
+  expect "{summary.segment_size(on_both)}" == "about 367 (257 to 495)"
+}
+
+test "a small site that takes in a network keeps its own capacity" {
+  var summary = local_site(900)
+  summary.merge(network())
+  expect summary.capacity() == 1024
+  expect summary.reach_text() == "about 151,132 (141,718 to 160,844)"
+}
+
+test "a smaller summary is still refused for its seed, or for too many visits" {
+  // These reasons come first, even if it has also discarded a key that's needed.
+  var small = small_summary()
+  if each(false, true) { small.add("Di", "local") }
+
+  var other_seed = Summary(1, 10)
+  expect refusal(edit other_seed, small) == "summaries with different seeds can't be merged"
+  expect other_seed.merge(small) fails Mismatch.different_seed
+
+  var busy = Summary(seed, 10)
+  busy.add("Bob", "news", 9_223_372_036_854_775_805)
+  expect refusal(edit busy, small) == "a summary can't hold more than 9223372036854775807 visits"
+  expect busy.merge(small) fails TooManyVisits {}
+}
+
+test "a site that has discarded keys is refused until the receiver doesn't need them" {
+  site = Summary.from_bytes(local_site(5000).to_bytes())
+  var summary = Summary(seed)
+  expect refusal(edit summary, site)
+    == "the smaller summary has discarded keys that the larger one would have to keep"
+  expect summary.merge(site) fails Mismatch.smaller_capacity
+
+  summary.merge(network())
+  summary.merge(site)
+
+  var together = network()
+  for n in 149_500..154_500 { together.add("reader-{n}", "local") }
+  expect summary.to_bytes() == together.to_bytes()
+}
+
+test "a site that samples a smaller share of its readers than the network needs more capacity" {
+  var summary = network()
+  expect summary.merge(local_site(20_000)) fails Mismatch.smaller_capacity
+  expect summary == network()
+  summary.merge(local_site(20_000, capacity: 4096))
+  expect summary.retained() == 16_384
+}
