@@ -61,6 +61,33 @@ test "merging equals reading it all, in any order" (
   expect merged == summary_of(capacity, (first + second).reversed())
 }
 
+test "any capacity merges, unless a key that's needed was discarded" (
+  capacity: SmallCapacity,
+  first: List<Event>,
+  second: List<Event>,
+  later: List<Event>,
+) {
+  together = summary_of(capacity, first + second)
+  for other_capacity in 1..=13 {
+    other = summary_of(other_capacity, second)
+    is_needed_key_lost = second.any(event => {
+      key = "reader {event.reader}"
+      other.counts_of(key) is none and together.counts_of(key) is not none
+    })
+
+    var merged = summary_of(capacity, first)
+    if is_needed_key_lost {
+      expect merged.merge(other) fails Mismatch.smaller_capacity
+      expect merged == summary_of(capacity, first)
+    } else {
+      merged.merge(other)
+      expect merged == together and Summary.from_bytes(merged.to_bytes()) == together
+      merged.merge(summary_of(capacity, later))
+      expect merged == summary_of(capacity, first + second + later)
+    }
+  }
+}
+
 test "a summary that wouldn't merge correctly is refused" {
   var summary = Summary(seed, 8)
   summary.add("ann", "news")

@@ -179,6 +179,23 @@ test "a sample of thousands of keys is the same however it was put together" {
   expect summary == backward
 }
 
+test "a smaller summary of thousands of keys merges from the least capacity that has enough" {
+  set_time_limit(120s)
+  visits = traffic(1, 4000)
+  large = visits.filter(visit => visit.reader < 3000)
+  small = visits.filter(visit => visit.reader >= 2500)
+  model = model_of(1, 2000, large + small)
+  needed = model_of(1, 2000, small).readers.count(reader => reader.hash < model.unsampled()[0].hash)
+
+  var summary = Summary(1, 2000), too_small = Summary(1, needed - 1), enough = Summary(1, needed)
+  add_all(edit summary, large)
+  add_all(edit too_small, small)
+  add_all(edit enough, small)
+  expect summary.merge(too_small) fails reach.Mismatch.smaller_capacity
+  summary.merge(enough)
+  model.expect_spread(summary.spread(), all_sites())
+}
+
 // A condition, as the model knows it.
 data Rule { names: List<Text>, is_all_but: Bool, fewest: Int, most: Int? }
 
