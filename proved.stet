@@ -2,6 +2,7 @@
 part proofs/audiences
 part proofs/counting
 part proofs/narrowing
+part proofs/refusals
 part proofs/segments
 part proofs/spreads
 part proofs/travel

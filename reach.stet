@@ -103,7 +103,7 @@ pub fn Summary.add(edit self, key: [u8], source: Str, visits: Visits = 1) fails 
 pub fn Summary.merge(edit self, other: Summary) fails Mismatch | TooManyVisits {
   claim succeeds
     == (other.seed == old @seed
-      and (old @sample).can_merge(other.sample)
+      and (old @sample).has_enough_with(other.sample)
       and old @visits + other.visits <= Int.max_value())
   claim if fails { identical(self, old self) }
   claim if succeeds { @seed == old @seed and @visits == old @visits + other.visits }

@@ -51,10 +51,18 @@ pub fn Sample.add(edit self, hash: Hash, source: Str, visits: Visits) {
 // Returns false if the other has discarded a key that would belong in the merged sample. That's so
 // when the two have too few keys below its cutoff to fill this one.
 pub fn Sample.can_merge(self, other: Sample) -> Bool {
+  claim result == @has_enough_with(other)
+
   if other.capacity >= @capacity or other.cutoff >= @cutoff { return true }
 
   var known = @keys.iter().less_than(other.cutoff).count()
-  for entry in other.keys.iter() {
+  for at, entry in other.keys.iter() {
+    invariant _rest.is_valid() and not _rest.is_reversed()
+    invariant at <= other.keys.size and identical(_rest.entries(), other.keys.entries()[at..])
+    invariant known
+      == sorted.entries_below(@keys.entries(), other.cutoff).size
+        + other.keys.entries()[..at].count(done => not @keys.has(done.key))
+
     if not @keys.has(entry.key) { known += 1 }
   }
 
@@ -62,7 +70,7 @@ pub fn Sample.can_merge(self, other: Sample) -> Bool {
 }
 
 pub fn Sample.merge(edit self, other: Sample) {
-  proved require @can_merge(other)
+  proved require @has_enough_with(other)
 
   claim @is_after_merge(old self, other)
 
@@ -73,10 +81,27 @@ pub fn Sample.merge(edit self, other: Sample) {
     identical(@keys.get(hash), if hash < @cutoff { (old @keys).get(hash) } else { none })
   }
 
+  spec kept = @keys
   add_keys_below(edit @keys, other.keys, @cutoff)
 
-  // The side with the lower cutoff was full, and all its keys are here.
-  proof no_more_keys(if @cutoff == other.cutoff { other.keys } else { old @keys }, @keys)
+  // The side with the lower cutoff was full, and all its keys are here. If that's a smaller sample,
+  // this one's keys make up the difference.
+  prove if other.cutoff < old @cutoff and other.capacity < @capacity {
+    @keys.size >= @capacity
+  } by {
+    prove every entry in other.keys.entries() { other.keys.has(entry.key) }
+    prove every entry in other.keys.entries() {
+      entry.key < @cutoff and kept.has(entry.key) == (old @keys).has(entry.key)
+    }
+
+    count_same(
+      other.keys.entries(),
+      entry => entry.key < @cutoff and not kept.has(entry.key),
+      entry => not (old @keys).has(entry.key),
+    )
+  }
+
+  proof no_more_keys(if other.cutoff < old @cutoff { other.keys } else { old @keys }, @keys)
   trim(edit @keys, edit @cutoff, @capacity)
 }
 
@@ -84,6 +109,9 @@ fn add_keys_below(edit keys: Keys, more: Keys, cutoff: Cutoff) {
   proved require keys.is_valid(), more.is_valid(), has_no_zeros(keys), has_no_zeros(more)
 
   claim keys.is_valid() and has_no_zeros(keys)
+  claim keys.size
+    == old keys.size
+      + more.entries().count(entry => entry.key < cutoff and not (old keys).has(entry.key))
   claim every hash: u64 {
     keys.has(hash) == ((old keys).has(hash) or (hash < cutoff and more.has(hash)))
   }
@@ -101,6 +129,9 @@ fn add_keys_below(edit keys: Keys, more: Keys, cutoff: Cutoff) {
     invariant keys.is_valid() and _rest.is_valid() and not _rest.is_reversed()
     invariant has_no_zeros(keys)
     invariant at <= more.size and identical(_rest.entries(), more.entries()[at..])
+    invariant keys.size
+      == old keys.size
+        + more.entries()[..at].count(done => done.key < cutoff and not (old keys).has(done.key))
     invariant every hash: u64 {
       keys.has(hash)
         == ((old keys).has(hash)
@@ -185,6 +216,16 @@ pub spec fn Sample.is_after_add(self, before: Sample, added: u64, to: Str, visit
         }
       }
     }
+}
+
+// If the other is smaller and has the lower cutoff, the keys that either has below that would fill
+// this one.
+pub spec fn Sample.has_enough_with(self, other: Sample) -> Bool {
+  other.capacity >= @capacity
+    or other.cutoff >= @cutoff
+    or sorted.entries_below(@keys.entries(), other.cutoff).size
+        + other.keys.entries().count(entry => not @keys.has(entry.key))
+      >= @capacity
 }
 
 // The cutoff is the lower of the two, or falls to a hash that was seen. Below it, the counts add
