@@ -27,8 +27,8 @@
 12. A merge never changes the receiving summary's capacity, and one that's refused changes nothing.
 
 ## Other rules
-- A smaller summary is refused just when reading both streams together, at the receiver's capacity,
-  would retain a key that it has discarded. A different seed or too many visits is reported first.
+- A merge that's refused for several reasons reports a different seed first, then too many visits,
+  and then a smaller summary's discarded key.
 - A source that has had no visit isn't an error. It has exactly no visits and no audience.
 - A cap is on a key's visits to all the sources of its spread together.
 - Only the sampled keys that lose visits to a cap count as its estimate's support.

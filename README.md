@@ -42,7 +42,7 @@ demo/main.stet is a longer example, which `stet build demo/main.stet -o tmp/demo
 |-|-|
 | `Summary(seed, capacity = 16_384)` | Makes an empty summary that keeps up to `capacity` keys. |
 | `add(key, source, visits = 1)` | Records visits. A key is text or bytes, and a source is any name. |
-| `merge(other)` | Adds another summary. It fails if that has a different seed or a smaller capacity. To combine different capacities, merge into the smallest. |
+| `merge(other)` | Adds another summary. It fails if that has a different seed, or is smaller and has discarded a key that's needed. See below. |
 | `spread()`, `spread_within(sources)` | Returns a `Spread` of the visits to all the sources, or to some. |
 | `exclusive_audience(source)` | Estimates the keys that came to this source and no other. |
 | `segment_size(conditions)`, `share(base, other)`, `plan(candidates, n)` | Compare sources. See below. |
@@ -61,6 +61,22 @@ demo/main.stet is a longer example, which `stet build demo/main.stet -o tmp/demo
 `capacity`, `visits`, `n` and `cap` have types that start at 1, so check one from outside with
 `Capacity.of(x)` or `Visits.of(x)`. `add` and `merge` fail if the total of visits wouldn't fit in an
 Int, and change nothing when they fail.
+
+## Combining capacities
+
+Merge into the largest summary, since its sample gives the narrowest ranges. The receiver keeps its
+own capacity, and ends up just as if it had read both streams.
+
+A smaller summary that has had room for all its keys always merges. One that has discarded some
+merges unless the receiver would have had to retain one of those. Their counts are gone, so `merge`
+then fails with `Mismatch.smaller_capacity`. Roughly, a site has to keep as large a share of its
+readers as the merged summary will. A default summary of 150,000 readers keeps one in nine, so it
+takes in a site with a capacity of 1,024 and 5,000 readers, but not one with 20,000.
+
+The order can matter, since an empty summary refuses any smaller one that has discarded a key. So
+merge the largest audiences first, and try a refused summary again after the others. If it's still
+refused, that site needs a larger capacity. Until then you can merge the other way, into the smaller
+summary, at the cost of wider ranges.
 
 ## Reading an estimate
 
@@ -161,6 +177,8 @@ After any adds, merges, saves and loads, in any order:
 - Merging gives the same cutoff, keys, counts and totals as reading the streams together.
 - A summary never ends a call over its capacity, and discards nothing while it has room.
 - `add` and `merge` fail only for the reasons above, and then change nothing.
+- A merge never changes the receiver's capacity. With the same seed and a total that fits, it's
+  refused just when the other summary has discarded a key that reading the streams together retains.
 - What `to_bytes` wrote is never refused, and loads with the same settings, keys, counts and totals.
   Any other bytes that load give the summary of some stream, though a forger can choose which.
 
@@ -204,6 +222,7 @@ That a share's value is within its range, and that from 0% to 100%, is checked o
 - That a segment gets the same estimate as a spread or an exclusive audience, in several wordings.
 - All of a plan. It's compared with a slow one that asks for each gain and total by its definition,
   and test/large_plan.stet times a large one.
+- Which failure a refused merge gives, and its message.
 - The hash, which is SipHash-2-4.
 - That damaged bytes are refused, that equal summaries give the same bytes, and that bytes from the
   first version still load.
