@@ -59,9 +59,6 @@ pub fn Sample.can_merge(self, other: Sample) -> Bool {
   for at, entry in other.keys.iter() {
     invariant _rest.is_valid() and not _rest.is_reversed()
     invariant at <= other.keys.size and identical(_rest.entries(), other.keys.entries()[at..])
-    invariant known
-      == sorted.entries_below(@keys.entries(), other.cutoff).size
-        + other.keys.entries()[..at].count(done => not @keys.has(done.key))
 
     if not @keys.has(entry.key) { known += 1 }
   }
@@ -81,7 +78,6 @@ pub fn Sample.merge(edit self, other: Sample) {
     identical(@keys.get(hash), if hash < @cutoff { (old @keys).get(hash) } else { none })
   }
 
-  spec kept = @keys
   add_keys_below(edit @keys, other.keys, @cutoff)
 
   // The side with the lower cutoff was full, and all its keys are here. If that's a smaller sample,
@@ -90,15 +86,6 @@ pub fn Sample.merge(edit self, other: Sample) {
     @keys.size >= @capacity
   } by {
     prove every entry in other.keys.entries() { other.keys.has(entry.key) }
-    prove every entry in other.keys.entries() {
-      entry.key < @cutoff and kept.has(entry.key) == (old @keys).has(entry.key)
-    }
-
-    count_same(
-      other.keys.entries(),
-      entry => entry.key < @cutoff and not kept.has(entry.key),
-      entry => not (old @keys).has(entry.key),
-    )
   }
 
   proof no_more_keys(if other.cutoff < old @cutoff { other.keys } else { old @keys }, @keys)

@@ -43,33 +43,27 @@ proof fn enough_is_all_that_is_needed(
 
   claim a.has_enough_with(b) == not lacks_a_key(b, second, together)
 
-  prove every hash: u64 {
-    was_seen(first + second, hash) == (was_seen(first, hash) or was_seen(second, hash))
-  }
-
+  // Reading more never raises the cutoff, so only b can lack a key, and the first is at its cutoff.
   if a.cutoff < together.cutoff { no_more_keys(a.keys, together.keys) }
   prove together.cutoff <= a.cutoff
   if b.cutoff < together.cutoff {
     no_more_keys(b.keys, together.keys)
-    prove was_seen(second, b.cutoff) and not b.keys.has(b.cutoff) and together.keys.has(b.cutoff)
     prove b.capacity < a.capacity
   }
 
   prove lacks_a_key(b, second, together) == (b.cutoff < together.cutoff)
 
+  // The whole reaches past b's cutoff just when there are too few hashes below that to fill it.
   if b.cutoff < a.cutoff {
     spec known = known_hashes(a, b)
     spec held = together.keys.entries().map(entry => entry.key)
     known_hashes_are_those_below(a, b)
     if b.cutoff < together.cutoff {
       prove every hash in known { together.keys.has(hash) }
-      prove every hash in known { held.has(hash) }
-      prove held.has(b.cutoff) and not known.has(b.cutoff)
       pigeonhole(known, hash => hash, held)
       prove known.size < a.capacity
     } else {
       prove every entry in together.keys.entries() { together.keys.has(entry.key) }
-      prove every entry in together.keys.entries() { known.has(entry.key) }
       pigeonhole(together.keys.entries(), entry => entry.key, known)
       prove known.size >= a.capacity
     }
@@ -94,18 +88,8 @@ proof fn known_hashes_are_those_below(a: Sample, b: Sample) {
   spec own = below.map(entry => entry.key)
   spec added = b.keys.entries().filter(entry => not a.keys.has(entry.key)).map(entry => entry.key)
   sorted.ranges_split_at_key(a.keys.entries(), sorted.WrappedKey { key: u64(b.cutoff) })
-  prove every entry in below { entry.key < b.cutoff and a.keys.has(entry.key) }
-  prove every hash: u64 {
-    if hash < b.cutoff and a.keys.has(hash) {
-      0 <= sorted.index_of(a.keys.entries(), hash) < below.size
-    }
-  }
 
   prove every hash: u64 { own.has(hash) == (hash < b.cutoff and a.keys.has(hash)) }
-  prove every hash: u64 {
-    added.has(hash) == (b.keys.has(hash) and not a.keys.has(hash))
-  }
 
-  prove own.all_distinct(hash => hash)
   prove added.all_distinct(hash => hash)
 }
