@@ -176,9 +176,11 @@ After any adds, merges, saves and loads, in any order:
 - A discarded key never returns.
 - Merging gives the same cutoff, keys, counts and totals as reading the streams together.
 - A summary never ends a call over its capacity, and discards nothing while it has room.
-- `add` and `merge` fail only for the reasons above, and then change nothing.
-- A merge never changes the receiver's capacity. With the same seed and a total that fits, it's
-  refused just when the other summary has discarded a key that reading the streams together retains.
+- A merge never changes the receiver's capacity.
+- `add` fails just when the total of visits wouldn't fit in an Int. `merge` fails just for that, for
+  a different seed, or when the other summary has discarded a key that the receiver would retain
+  after this one merge. That's so even if later merges would have pushed the key out.
+- An `add` or a `merge` that fails changes nothing.
 - What `to_bytes` wrote is never refused, and loads with the same settings, keys, counts and totals.
   Any other bytes that load give the summary of some stream, though a forger can choose which.
 
@@ -189,34 +191,39 @@ Of every estimate, whether it's from `spread()`, `spread_within` or `exclusive_a
 - Its `support` is the number of sampled keys that really add to it. Within some sources, both the
   sampled counts and the total that they're set against are of those sources alone.
 - If it isn't exact, it's `:thin` just when its support is under 30 or its range is wider than its
-  value, and `is_thin()` says so. The proof takes the range's width as it's given.
-- Its value is within its range. The range starts no lower than what the sampled keys add, and goes
-  no higher than the total of visits to those sources allows.
-- An estimate of keys is its support scaled up by the share of hashes that's sampled, and then kept
-  within what the other visits allow. Wherever there were visits, the reach isn't zero.
+  value, and `is_thin()` says so.
+- Its value is within its range. The range starts no lower than what the sampled keys add, and never
+  goes above the total of visits to those sources.
+- An estimate of keys is its support divided by the share of hashes that's sampled, but it never
+  counts more keys outside the sample than the visits there allow.
+- Wherever there were visits, the reach isn't zero.
 - `at_least(n).value` never rises with n, and nor does `removed_by_cap(cap).value` with the cap.
 - The histogram has one bin for each number of visits that a sampled key has, in order.
 
 Of segments and shares:
 
-- A condition is refused for just the reasons above, and otherwise has the group and limits given.
+- A condition is refused just for a negative number, or a most below its fewest. Any other has the
+  group and limits given.
 - A size's support, and a share's two counts, are the sampled keys that really meet the conditions.
   There's no share just when none of them is in the base.
 - A size or a share that's called `:exact` is the truth, and all are exact until a key is discarded.
-  Any other is flagged by the rule above.
-- A size is its support scaled up, and it and its range are kept within the room outside the sample.
-- Adding a condition, raising a fewest or lowering a most never raises a size's value, or the
-  fraction that's a share's value.
+  Any other is thin or supported by the same rule as an estimate.
+- A size is scaled up like any estimate of keys. Neither it nor its range counts more keys outside
+  the sample than the visits there allow.
+- Adding a condition, raising a fewest or lowering a most never raises a size's value. Doing so to
+  `other` never raises the value of `share(base, other)`. Doing so to `base` can move it either way.
 
-That a share's value is within its range, and that from 0% to 100%, is checked on every call.
+Every call checks that a share's value is within its range, and that the range is within 0% to 100%.
+
+That any range is wide enough to hold the truth is only tested. The proofs alone would allow one
+that's far too narrow, and so a thin estimate or share that's called supported.
 
 ## What's only tested
 
 - That supported estimates center on the truth. That's tried over 200 seeds, for an even and a
   long-tailed audience, and for one source beside a busier one.
 - That a range holds the truth about 19 times in 20, even if it's thin. That's also tried with
-  crawlers, from just past the capacity to ten times it. The claims alone would allow a range that's
-  far too narrow, and so a thin estimate that's called supported.
+  crawlers, from just past the capacity to ten times it.
 - That the ranges of segments and shares hold the truth too, including shares near 0% and 100%, and
   how a share is rounded for printing.
 - That a segment gets the same estimate as a spread or an exclusive audience, in several wordings.
