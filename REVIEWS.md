@@ -1,5 +1,65 @@
 # Reviews
 
+## 2027-01-07, at 56e58a9: one bug
+
+### Bug: a plan can say that a source adds more readers than it had visits
+
+- **Input.** Take the merged summary of README.md's first example. Add one visit to "local" by each
+  of reader-0, reader-2 and so on to reader-998, which is 500 visits. Add one to "town" by each of
+  reader-1000, reader-1002 and so on to reader-2198, which is 600. Ask for
+  `plan(["news", "local", "town"], 2)`.
+- **Right answer.** Local's gain can't be over 500, since each reader who's gained made one of its
+  500 visits. Rule 7 in NOTES.md says that an estimate is never impossibly high, and that there are
+  no more readers than visits. The true gains are 500 for local and 600 for town.
+- **What it did.** Local's gain is "about 632 (488 to 793)", with no flag, while the same summary
+  gives local's whole reach as "about 500 (488 to 500)". The impossible number also puts local ahead
+  of town, whose gain is "about 531 (399 to 681)". With just news and local as candidates, the gain
+  was over 500 and unflagged for 100 of 200 seeds.
+- `segment_size` gives the same 632 for at least 2 to news and local, and at most 1 to news. Adding
+  "at least 1 to local", which leaves out nobody, gives "about 500 (488 to 500)".
+- The 632 does meet the limits that README.md lists for a segment. It's rule 7 that it breaks.
+
+### For the owner to decide
+
+1. **When sources are of a similar size, a plan's totals are too high, and their ranges almost never
+   hold the truth.** README.md warns that the winner of a close choice tends to be overestimated.
+   But the luck adds up from step to step, in totals that aren't flagged. These are for the million
+   readers and 300 sources of test/large_plan.stet:
+
+   | n | Step | Total, with the seed 2027 | Truth | Seeds of 100 whose range held |
+   |-|-|-|-|-|
+   | 1 | 10 | about 101,597 (101,597 to 101,597) | 98,496 | 0 |
+   | 1 | 30 | about 301,053 (297,119 to 301,053) | 273,028 | 0 |
+   | 2 | 10 | about 6,918 (5,632 to 8,328) | 3,101 | 0 |
+   | 2 | 30 | about 41,932 (38,768 to 45,218) | 27,561 | 0 |
+
+   With only 20 such sources and n = 2, the fifth total's range held for 23 seeds. With 300 sources
+   of very unequal sizes, the ranges that I checked held for at least 91. The ticket on comparing
+   sources asked for just these totals, so I don't count them as a bug. But README.md says that a
+   range holds the truth 19 times in 20, and a publisher would quote these to a buyer. Should they
+   be flagged or widened, or should README.md say that a plan's ranges can't be trusted here?
+2. **An estimate that isn't exact can have a range of no width,** as in the table's first row, which
+   49 of the 100 seeds had. It then looks most certain when it's wrong. That's rare outside a plan:
+   of 2,000 sites with 950 readers and 1,000 visits each, six had such a reach, as in "about 998
+   (998 to 998, thin support)". Should such a range be widened?
+
+### What was tried
+
+It was all run from a separate program that added the package by `stet add`, except the release.
+
+- **Plans against the truth,** and not against their definition, as above.
+- **Shipping.** `stet release` passes. A caller gets README.md's first example as printed, and the
+  reason for each refused merge, add or condition.
+- **Forged bytes.** Of three million altered summaries with a correct checksum, 116,517 loaded. None
+  panicked when it was merged or asked for each kind of answer, and each saved and loaded unchanged.
+- **Rolling up.** 365 daily summaries were made by tasks, and merged into one that was saved and
+  loaded each day. That gave the same bytes as reading the whole year.
+- **Speed.** 5,000 small merges into two million retained keys took under half a second, whether
+  accepted or refused. Eight million readers at a capacity of four million took 16 seconds. A plan
+  of 300 sources that every reader came to took one. A share among 300 sources takes about 1 ms.
+
+Builds for JavaScript and wasm weren't tried.
+
 ## 2027-01-07, at eb6c4b2: no bug found
 
 ### For the owner to decide
