@@ -25,7 +25,7 @@ pub type Estimate {
   pub readonly quality: Quality,
 }
   claim 0 <= @low <= @value <= @high
-  claim if @quality == :exact { @low == @high }
+  claim (@quality == :exact) == (@low == @high)
   claim if @quality == :supported { @support >= 30 and @high - @low <= @value }
   claim if @quality == :thin { @support < 30 or @high - @low > @value }
 

@@ -107,6 +107,24 @@ test "ranges hold the truth, whatever share of the readers is sampled" {
   }
 }
 
+// When nearly every reader comes n times, the visits keep an estimate from being much too high. The
+// truth is then well within the usual margin of it, however unlucky the sample.
+test "an estimate that's a little too high always has the truth in its range" {
+  set_time_limit(120s)
+  crowd = each(200, 1000)
+  n = each(1, 3)
+  busier = crowd / each(25, 100)
+  truth = List.filled_by(crowd, reader => if reader < busier { 2 * n } else { n })
+  spreads = List.filled_by(seeds, seed => spread_of(truth, u64(seed)) catch e { panic("{e}") })
+  too_high = spreads.filter(spread => spread.at_least(n).value > crowd)
+  expect too_high.size >= seeds / 4
+
+  for spread in too_high {
+    expect spread.at_least(n).low <= crowd and spread.exactly(n).low <= crowd - busier
+    expect spread.removed_by_cap(n).high >= busier * n
+  }
+}
+
 fn spread_of(truth: [Int], seed: u64) -> Spread {
   var summary = Summary(seed, capacity: 100)
   for reader, visits in truth { summary.add(u64(reader).le_bytes(), "news", visits) }
