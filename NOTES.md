@@ -25,6 +25,7 @@
 11. A segment that asks for the reach, at least n visits or exactly n, within any sources, or for
     one source's exclusive audience, gets the same estimate as the call for that, in any wording.
 12. A merge never changes the receiving summary's capacity, and one that's refused changes nothing.
+13. An estimate of readers or visits has a range of no width only when it's exact.
 
 ## Other rules
 - A merge that's refused for several reasons reports a different seed first, then too many visits,

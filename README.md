@@ -96,6 +96,11 @@ A count's typical error is 1/√support, so 0.8% for the reach at the default ca
 allows for very busy keys, such as crawlers, that the sample may have missed. It's wide, and so
 flagged, when a cap removes only a few percent of the visits.
 
+A sample can scale up to more keys than the visits allow, or to more visits kept under a cap than
+there were. The range's usual margin is then measured from the most that's allowed, as in "about 992
+(791 to 992)". Only an exact estimate has a range of no width. Any other that would have none is
+widened by one, upward if the visits allow, and else downward.
+
 ## Comparing sources
 
 Don't subtract one estimate from another, which loses the range and the flag. Ask for what you want
@@ -192,6 +197,7 @@ Of every estimate, whether it's from `spread()`, `spread_within` or `exclusive_a
   sampled counts and the total that they're set against are of those sources alone.
 - If it isn't exact, it's `:thin` just when its support is under 30 or its range is wider than its
   value, and `is_thin()` says so.
+- Its range has no width just when it's called `:exact`.
 - Its value is within its range. The range starts no lower than what the sampled keys add, and never
   goes above the total of visits to those sources.
 - An estimate of keys is its support divided by the share of hashes that's sampled, but it never

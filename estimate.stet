@@ -62,7 +62,8 @@ pub fn of_keys(sampled: Count, least: Count, room: Count, cutoff: Cutoff) -> Est
 
   claim scales_up(result, sampled, least, room, cutoff)
 
-  combine(sampled, guess_rest(sampled, F64(sampled), 1, cutoff), least, room, support: sampled)
+  guess = guess_rest(sampled, squares: F64(sampled), most_per_key: 1, room: room, cutoff: cutoff)
+  combine(sampled, guess, least, room, support: sampled)
 }
 
 // Adds a guess to what's known. The rest is certainly from `least` to `room`, so the guess is too.
@@ -75,8 +76,14 @@ pub fn combine(known: Count, guess: Guess, least: Count, room: Count, support: C
 
   rest = Int(guess.value.clamp(least, room))
   value = known + rest
-  low = known + Int(guess.low.clamp(least, rest))
-  high = known + Int(guess.high.clamp(rest, room))
+  var low = known + Int(guess.low.clamp(least, rest))
+  var high = known + Int(guess.high.clamp(rest, room))
+
+  // A range of no width would pass for a certain answer.
+  if low == high and least < room {
+    if rest < room { high += 1 } else { low -= 1 }
+  }
+
   quality: Quality = if least == room {
     :exact
   } else if support < min_support or high - low > value {
@@ -88,9 +95,15 @@ pub fn combine(known: Count, guess: Guess, least: Count, room: Count, support: C
   Estimate { value, low, high, support, quality }
 }
 
-// Takes the sum of an amount over the sampled keys, the sum of its squares, and the most that it
-// can be for one key.
-pub fn guess_rest(sum: Count, squares: F64, most_per_key: Count, cutoff: Cutoff) -> Guess {
+// Takes the sum of an amount over the sampled keys, the sum of its squares, the most that it can be
+// for one key, and the most that it can be for all the keys outside the sample together.
+pub fn guess_rest(
+  sum: Count,
+  squares: F64,
+  most_per_key: Count,
+  room: Count,
+  cutoff: Cutoff,
+) -> Guess {
   odds = F64(hash_space - cutoff) / F64(cutoff)  // The keys outside the sample, for each one in it.
   middle = F64(sum) * odds
   margin = deviations * (squares * odds * (1.0 + odds)).sqrt()
@@ -102,7 +115,10 @@ pub fn guess_rest(sum: Count, squares: F64, most_per_key: Count, cutoff: Cutoff)
 
   // When most keys are sampled, that allows for just a part of one. But a key is missed whole.
   high = max(round_up(score_bound), round_up(middle + margin) + most_per_key)
-  Guess { value: scale_to_rest(sum, cutoff), low: round_down(middle - margin), high }
+
+  // A sample that scales up beyond the room is known to be too high, so its margin starts there.
+  low = min(round_down(middle - margin), i128(room) - round_up(margin))
+  Guess { value: scale_to_rest(sum, cutoff), low, high }
 }
 
 // These stop at the ends of an Int, since no sum of visits goes beyond them.

@@ -22,3 +22,10 @@ test "an estimate stays within what's possible" {
   expect of_keys(0, 1, 100, one_in_eight).value == 1
   expect of_keys(1 << 40, 0, Int.max_value() - (1 << 40), 1).value == Int.max_value()
 }
+
+test "a range with no margin is widened by one, and downward only if there's no room above" {
+  guess = Guess { value: 5, low: 5, high: 5 }
+  expect "{combine(40, guess, least: 0, room: 6, support: 40)}" == "about 45 (45 to 46)"
+  expect "{combine(40, guess, least: 0, room: 5, support: 40)}" == "about 45 (44 to 45)"
+  expect "{combine(40, guess, least: 5, room: 5, support: 40)}" == "45"
+}

@@ -98,7 +98,7 @@ pub fn Spread.removed_by_cap(self, cap: Visits) -> Estimate {
   // the range comes from estimating that, and taking it from the exact number of visits.
   var squares = 0.0
   for visits in @sampled { squares += F64(min(visits, cap)).powi(2) }
-  rest_kept = guess_rest(kept, squares, most_per_key: cap, cutoff: @cutoff)
+  rest_kept = guess_rest(kept, squares, most_per_key: cap, room: @unsampled_visits, cutoff: @cutoff)
   rest_removed = Guess {
     // With no sign of such a key, scaling what's removed is more precise, above all for a high cap.
     value: if @accounts_for_visits() {

@@ -86,6 +86,7 @@ fn Model.expect_sum(self, found: Estimate, least: Int, room: Int, amount: fn(Rea
   known = @sampled().sum(amount)
   expect known + least <= @readers.sum(amount) <= known + room
   expect known + least <= found.low <= found.value <= found.high <= known + room
+  expect (found.low == found.high) == (least == room)
   expect found.support == @sampled().count(reader => amount(reader) > 0)
 
   is_weak = found.support < 30 or found.high - found.low > found.value
@@ -97,6 +98,10 @@ fn Model.expect_count(self, found: Estimate, least: Int, room: Int, passes: fn(R
   scaled =
     (F64(found.support) * @weight()).clamp(F64(found.support + least), F64(found.support + room))
   expect (F64(found.value) - scaled).abs() <= 0.500001
+
+  // The margin is two standard errors, and is measured from no more than the visits allow.
+  margin = 2.0 * (F64(found.support) * @weight() * (@weight() - 1.0)).sqrt()
+  expect F64(found.low) == max((scaled - margin).floor(), F64(found.support + least))
 }
 
 fn Model.expect_spread(self, spread: Spread, sites: [Text]) {
