@@ -156,6 +156,42 @@ test "the largest counts don't overflow a plan" {
   expect summary.plan(["sport", "news"], n)[1].total == summary.spread().at_least(n)
 }
 
+// Each of their visits is by a different reader, who came to news once.
+fn with_local_and_town() -> Summary {
+  var summary = news_and_sport()
+  for n in 0..1000 by 2 { summary.add("reader-{n}", "local") }
+  for n in 1000..2200 by 2 { summary.add("reader-{n}", "town") }
+  summary
+}
+
+test "a source gains no more readers than it had visits" {
+  steps = with_local_and_town().plan_text(["news", "local", "town"], 2)
+  expect steps.size == 3 and steps[0].starts_with("news: ")
+  expect steps[1] == "town: about 531 (399 to 600), about 51,464 (50,168 to 52,777)"
+  expect steps[2] == "local: about 500 (356 to 500), about 52,096 (50,791 to 53,416)"
+}
+
+// At least this many visits to news and local together, and at most one to news.
+fn topped_up_to(visits: Int) -> List<Condition> {
+  [Condition(:only(["news", "local"]), fewest: visits), Condition(:only(["news"]), most: 1)]
+}
+
+test "a fewest that's above another condition's most needs visits outside that group" {
+  summary = with_local_and_town()
+  expect summary.size_text(topped_up_to(2)) == "about 500 (356 to 500)"
+  expect summary.size_text(topped_up_to(2) + [visited("local")]) == "about 500 (356 to 500)"
+  expect "{summary.spread_within(["local"]).reach()}" == "about 500 (356 to 500)"
+}
+
+test "two conditions that leave room for nobody make a size exact" {
+  summary = with_local_and_town()
+  expect summary.size_text(topped_up_to(600)) == "0"
+  expect summary.size_text([
+    Condition(:only(["news"]), fewest: 3),
+    Condition(:only(["news"]), most: 2),
+  ]) == "0"
+}
+
 // The blog has 950 readers and 1,000 visits, and more than its share of them are sampled.
 test "a range keeps its margin when the sample scales up to more than the visits allow" {
   var summary = news_and_sport()
