@@ -43,6 +43,8 @@ pub fn Summary.share(self, base: [Condition], other: [Condition]) -> Share? {
 // Puts each distinct candidate in order. Each step takes the one that brings the most keys up to
 // this many visits, counting the sources before it. A tie goes to the name that sorts first.
 pub fn Summary.plan(self, candidates: [Text], visits: Visits) -> List<Step> {
+  claim every step in result { step.gain.high <= @visits_to(step.source) }
+
   plan.of(@sample, @unsampled_visits(), candidates, visits)
 }
 

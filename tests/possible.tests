@@ -89,7 +89,30 @@ fn times(reader: [Site], is_news_only: Bool) -> Int {
   reader.count(site => site == :news or not is_news_only)
 }
 
-type FewVisits = Int where 0 <= it <= 2
+test "a plan's ranges end within what's possible, and are exact just when one answer is" (
+  seed: u64,
+  capacity: SmallCapacity,
+  stream: List<Visit>,
+) {
+  set_time_limit(120s)
+  (summary, possible) = summary_and_audiences(seed, capacity, stream)
+  for n in 1..=4 {
+    var chosen = List<Text>()
+    for step in summary.plan(["news", "sport", "nowhere"], n) {
+      together = chosen + [step.source]
+      expect_possible(step.total, possible, reader => one_if(visits_to(reader, together) >= n))
+      expect_possible(step.gain, possible, reader => {
+        one_if(visits_to(reader, chosen) < n <= visits_to(reader, together))
+      })
+
+      chosen = together
+    }
+  }
+}
+
+fn visits_to(reader: [Site], names: [Text]) -> Int { reader.count(site => names.has(site.name)) }
+
+type FewVisits = Int where 0 <= it <= 3
 data Rule { sites: List<Site>, is_all_but: Bool, fewest: FewVisits, leeway: FewVisits? }
 
 fn Rule.condition(self) -> Condition {
@@ -112,7 +135,29 @@ fn size_of(audience: Audience, rules: [Rule]) -> Int {
   audience.count(reader => rules.all(rule => rule.is_met_by(reader)))
 }
 
-// A segment's range may go higher than is possible, since its conditions can contradict each other.
+test "a fewest and a most, on any two groups, give a range that ends within what's possible" (
+  seed: u64,
+  capacity: SmallCapacity,
+  stream: List<Visit>,
+) {
+  set_time_limit(120s)
+  (summary, possible) = summary_and_audiences(seed, capacity, stream)
+  groups: List<List<Site>> = [[:news], [:sport], [:news, :sport]]
+  for wanted in groups {
+    for limited in groups {
+      for (fewest, most) in [(1, 0), (1, 1), (2, 0), (2, 1), (3, 1), (3, 2)] {
+        segment = [
+          Rule { sites: wanted, is_all_but: false, fewest, leeway: none },
+          Rule { sites: limited, is_all_but: false, fewest: 0, leeway: most },
+        ]
+        found = summary.segment_size(segment.map(rule => rule.condition()))
+        expect possible.any(audience => size_of(audience, segment) >= found.high)
+      }
+    }
+  }
+}
+
+// With more limits than that, a segment's range may go higher than is possible.
 test "a segment's size is never too low to be possible, and is only exact if one answer is" (
   seed: u64,
   capacity: SmallCapacity,
