@@ -26,6 +26,7 @@
     one source's exclusive audience, gets the same estimate as the call for that, in any wording.
 12. A merge never changes the receiving summary's capacity, and one that's refused changes nothing.
 13. An estimate of readers or visits has a range of no width only when it's exact.
+14. A plan's gain, and its range, never exceed that source's visits.
 
 ## Other rules
 - A merge that's refused for several reasons reports a different seed first, then too many visits,
@@ -37,8 +38,7 @@
   doesn't, as in "about 0 (0 to 100,002, thin support)".
 - Naming a source twice in `spread_within` counts it once.
 - Keys and source names are compared and sorted byte for byte, and may be empty.
-- Visits to a source that a condition allows none to make no room for a segment's readers. So "at
-  most 0 to all but sport" is sport's exclusive audience, even without "at least 1 to sport".
+- "At most 0 to all but sport" is sport's exclusive audience, even without "at least 1 to sport".
 - A segment has a reader outside the sample if one of them must be in it, whoever made the visits.
 - A share's range is kept to what the room outside the sample allows, so one that isn't called exact
   can still be "about 0.0% (0.0% to 0.0%, thin support)".

@@ -132,11 +132,17 @@ twice counts once, and an unknown source has no visits. A negative number, or a 
 fewest, fails with `BadLimits`.
 
 A segment is the keys that meet all of a list of conditions, so `[]` is every key that had a visit.
-`segment_size` returns an `Estimate`. Outside the sample, it allows no more keys than there are
-visits, nor more than a group's visits divided by its fewest. If that leaves room for nobody, it's
-exact. It doesn't notice every certain answer, so conditions that contradict each other can give a
-thin "about 0". A segment that asks what a spread's count or `exclusive_audience` does gets the same
-estimate.
+`segment_size` returns an `Estimate`. Outside the sample, it allows no more keys than any of these:
+
+- The visits there.
+- A group's visits, divided by its fewest.
+- Where one condition's fewest is above another's most, the visits to sources that are in the first
+  group and not the second, divided by the difference.
+
+Visits that a most of 0 shuts out don't count. If that leaves room for nobody, the size is exact. It
+doesn't find limits that take more conditions together, so such a segment's size can be higher than
+is possible, and one that nobody could be in can give a thin "about 0". A segment that asks what a
+spread's count or `exclusive_audience` does gets the same estimate.
 
 **Shares.** `share(base, other)` estimates what share of one segment is also in another. It returns
 none if no key of the base is sampled, which isn't 0%. A `Share` has a `value`, `low` and `high`
@@ -215,9 +221,11 @@ Of segments and shares:
 - A size or a share that's called `:exact` is the truth, and all are exact until a key is discarded.
   Any other is thin or supported by the same rule as an estimate.
 - A size is scaled up like any estimate of keys. Neither it nor its range counts more keys outside
-  the sample than the visits there allow.
+  the sample than the three limits on a segment allow.
 - Adding a condition, raising a fewest or lowering a most never raises a size's value. Doing so to
   `other` never raises the value of `share(base, other)`. Doing so to `base` can move it either way.
+
+A plan's gain, and its range, never exceed that source's visits.
 
 Every call checks that a share's value is within its range, and that the range is within 0% to 100%.
 
@@ -233,8 +241,8 @@ that's far too narrow, and so a thin estimate or share that's called supported.
 - That the ranges of segments and shares hold the truth too, including shares near 0% and 100%, and
   how a share is rounded for printing.
 - That a segment gets the same estimate as a spread or an exclusive audience, in several wordings.
-- All of a plan. It's compared with a slow one that asks for each gain and total by its definition,
-  and test/large_plan.stet times a large one.
+- The rest of a plan. It's compared with a slow one that asks for each gain and total by its
+  definition, and test/large_plan.stet times a large one.
 - Which failure a refused merge gives, and its message.
 - The hash, which is SipHash-2-4.
 - That damaged bytes are refused, that equal summaries give the same bytes, and that bytes from the

@@ -3,7 +3,7 @@
 // Each step weighs every source that's left. Asking for a segment's size would read the whole
 // sample for each of them, so here a source has a list of just the keys that came to it.
 import ./estimate { Count, Estimate }
-import ./sample { Counts, Cutoff, Sample, Visits }
+import ./sample { Counts, Cutoff, Sample, Visits, are_positive, count_of }
 
 pub data Step {
   source: Text,
@@ -25,12 +25,16 @@ type Chosen {
 
 // Takes a sample, and the visits to each source that are outside it.
 pub fn of(sample: Sample, unsampled: Counts, names: [Text], enough: Visits) -> List<Step> {
+  claim every step in result { step.gain.high <= all_visits(sample, unsampled, step.source) }
+
   var left = candidates(sample, unsampled, names), steps = List<Step>()
   var chosen = Chosen { enough, cutoff: sample.cutoff, sampled: List.filled(sample.keys.size, 0) }
 
   // They're sorted by name, and a tie goes to the first.
   while left.find_max_by(candidate => chosen.gain_of(candidate).value) is some(at) {
     decreases left.size
+    invariant every step in steps { step.gain.high <= all_visits(sample, unsampled, step.source) }
+    invariant every each in left { each.most_keys() <= all_visits(sample, unsampled, each.name) }
 
     best = left.remove(at)
     gain = chosen.gain_of(best)
@@ -43,12 +47,34 @@ pub fn of(sample: Sample, unsampled: Counts, names: [Text], enough: Visits) -> L
 
 // Each name once, in sorted order.
 fn candidates(sample: Sample, unsampled: Counts, names: [Text]) -> List<Candidate> {
+  spec entries = sample.keys.entries()
+
+  claim every each in result { each.most_keys() <= all_visits(sample, unsampled, each.name) }
+
   var found = Map.of(names.sorted(), name => {
     (name, Candidate { name, sampled: [], unsampled_visits: unsampled.get(name) else 0 })
   })
 
   for key, entry in sample.keys.iter() {
+    invariant _rest.is_valid() and not _rest.is_reversed()
+    invariant key <= entries.size and identical(_rest.entries(), entries[key..])
+    invariant every source, each in found {
+      each.name == source
+        and each.most_keys()
+          <= count_of(unsampled, source) + entries[..key].sum(done => count_of(done.value, source))
+    }
+
+    prove identical(sample.keys.get(entry.key), some(entry.value))
+    prove are_positive(entry.value)
     for name, visits in entry.value {
+      invariant every source, each in found {
+        each.name == source
+          and each.most_keys()
+            <= count_of(unsampled, source)
+              + entries[..key].sum(done => count_of(done.value, source))
+              + if _rest.has(source) { 0 } else { count_of(entry.value, source) }
+      }
+
       if edit found.get(name) is some(candidate) { candidate.sampled.push((key, visits)) }
     }
   }
@@ -58,12 +84,14 @@ fn candidates(sample: Sample, unsampled: Counts, names: [Text]) -> List<Candidat
 
 // The size of the segment that has enough visits with this candidate, and too few without it.
 fn Chosen.gain_of(self, candidate: Candidate) -> Estimate {
-  // If one visit is enough, a key that's gained made none to the chosen sources.
-  usable = candidate.unsampled_visits + if @enough == 1 { 0 } else { @unsampled_visits }
+  claim result.high <= candidate.most_keys()
+
+  // A key that's gained made one of the candidate's visits, and enough in all.
+  visits = candidate.unsampled_visits
   estimate.of_keys(
     @sampled_gain(candidate),
-    least: if @enough == 1 and @unsampled_visits == 0 { min(usable, 1) } else { 0 },
-    room: usable / @enough,
+    least: if @enough == 1 and @unsampled_visits == 0 { min(visits, 1) } else { 0 },
+    room: min(visits, (visits + @unsampled_visits) / @enough),
     cutoff: @cutoff,
   )
 }
@@ -86,4 +114,11 @@ fn Chosen.total(self) -> Estimate {
     room: @unsampled_visits / @enough,
     cutoff: @cutoff,
   )
+}
+
+// The most keys that can have come to it.
+spec fn Candidate.most_keys(self) -> Int { @sampled.size + @unsampled_visits }
+
+pub spec fn all_visits(sample: Sample, unsampled: Counts, source: Text) -> Int {
+  count_of(unsampled, source) + sample.keys.entries().sum(entry => count_of(entry.value, source))
 }

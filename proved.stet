@@ -15,8 +15,9 @@ import ./sample {
   total_of, total_within,
 }
 import ./segment {
-  Condition, are_enough_for, is_enough_alone, is_in, is_room, is_usable, is_within_limits,
-  must_have_someone, room_for, total_where, usable_total, usable_within,
+  Condition, are_enough_for, can_meet, can_meet_both, usable_beyond, is_enough_alone, is_in,
+  is_room, is_usable, is_within_limits, must_have_someone, room_for, total_where, usable_total,
+  usable_within,
 }
 import ./spread { Bin, Spread }
 import ./stream {

@@ -73,18 +73,46 @@ pub fn room_for(visits: Counts, segment: [Condition]) -> Count {
   var room = visits_where(usable, _ => true)
   for at, condition in segment {
     invariant room <= usable_total(visits, segment)
-    invariant every done in segment[..at] {
-      done.fewest == 0 or room <= usable_within(visits, segment, done) / done.fewest
+    invariant every done in segment[..at] { can_meet(room, visits, segment, done) }
+    invariant room == usable_total(visits, segment)
+      or any done in segment[..at] { not can_meet(room + 1, visits, segment, done) }
+
+    prove usable_within(usable, segment, condition) == usable_within(visits, segment, condition)
+    prove every other in segment {
+      usable_beyond(usable, segment, condition, other)
+        == usable_beyond(visits, segment, condition, other)
     }
 
-    invariant room == usable_total(visits, segment) or any done in segment[..at] {
-      done.fewest > 0 and room == usable_within(visits, segment, done) / done.fewest
+    if condition.fewest > 0 { room = min(room, room_to_meet(usable, segment, condition)) }
+  }
+
+  room
+}
+
+// How many keys can reach a condition's fewest, without going over any one of the segment's mosts.
+fn room_to_meet(usable: Counts, segment: [Condition], condition: Condition) -> Int {
+  proved require condition.fewest > 0
+  proved require every entry in usable.entry_list() { is_usable(entry.key, segment) }
+
+  claim can_meet(result, usable, segment, condition)
+  claim not can_meet(result + 1, usable, segment, condition)
+
+  within = visits_where(usable, name => condition.covers(name))
+  prove within == usable_within(usable, segment, condition)
+  var room = within / condition.fewest
+  for at, other in segment {
+    invariant room <= within / condition.fewest
+    invariant every done in segment[..at] { can_meet_both(room, usable, segment, condition, done) }
+    invariant room == within / condition.fewest or any done in segment[..at] {
+      not can_meet_both(room + 1, usable, segment, condition, done)
     }
 
-    if condition.fewest > 0 {
-      within = visits_where(usable, name => condition.covers(name))
-      prove within == usable_within(visits, segment, condition)
-      room = min(room, within / condition.fewest)
+    if other.most is some(most) and most < condition.fewest {
+      // There can be many pairs, so each reads just the other's names, and not every source.
+      named = visits_among(usable, other.names, name => condition.covers(name))
+      beyond = if other.is_all_but { named } else { within - named }
+      prove beyond == usable_beyond(usable, segment, condition, other) by { cases other.is_all_but }
+      room = min(room, beyond / (condition.fewest - most))
     }
   }
 
@@ -120,6 +148,23 @@ fn visits_where(counts: Counts, is_counted: fn(Text) -> Bool) -> Int {
   total
 }
 
+fn visits_among(counts: Counts, names: Set<Text>, is_counted: fn(Text) -> Bool) -> Int {
+  claim result == total_where(counts, source => names.has(source) and is_counted(source))
+
+  var total = 0
+  for name in names {
+    invariant total == total_where(
+      counts,
+      source => names.has(source) and not _rest.has(source) and is_counted(source),
+    )
+
+    prove total_where(counts, source => source == name) == (counts.get(name) else 0)
+    if is_counted(name) and counts.get(name) is some(visits) { total += visits }
+  }
+
+  total
+}
+
 // The claims are written in terms of these definitions, which are never compiled.
 
 pub spec fn total_where(counts: Counts, is_counted: fn(Text) -> Bool) -> Int {
@@ -148,10 +193,45 @@ pub spec fn usable_within(visits: Counts, segment: [Condition], condition: Condi
   total_where(visits, source => is_usable(source, segment) and condition.covers(source))
 }
 
+// The usable visits to sources that are in the first condition's group, and not in the other's.
+pub spec fn usable_beyond(
+  visits: Counts,
+  segment: [Condition],
+  condition: Condition,
+  other: Condition,
+) -> Int {
+  total_where(visits, source => {
+    is_usable(source, segment) and condition.covers(source) and not other.covers(source)
+  })
+}
+
 // The visits are enough for this many keys of the segment.
 pub spec fn are_enough_for(keys: Int, visits: Counts, segment: [Condition]) -> Bool {
-  keys <= usable_total(visits, segment) and every condition in segment {
-    condition.fewest == 0 or keys <= usable_within(visits, segment, condition) / condition.fewest
+  keys <= usable_total(visits, segment)
+    and every condition in segment { can_meet(keys, visits, segment, condition) }
+}
+
+pub spec fn can_meet(
+  keys: Int,
+  visits: Counts,
+  segment: [Condition],
+  condition: Condition,
+) -> Bool {
+  (condition.fewest == 0 or keys <= usable_within(visits, segment, condition) / condition.fewest)
+    and every other in segment { can_meet_both(keys, visits, segment, condition, other) }
+}
+
+pub spec fn can_meet_both(
+  keys: Int,
+  visits: Counts,
+  segment: [Condition],
+  condition: Condition,
+  other: Condition,
+) -> Bool {
+  if other.most is some(most) and most < condition.fewest {
+    keys <= usable_beyond(visits, segment, condition, other) / (condition.fewest - most)
+  } else {
+    true
   }
 }
 

@@ -94,4 +94,43 @@ proof fn room_stays(visits: Counts, narrow: [Condition], wide: [Condition], room
       }
     }
   }
+
+  prove every loose in wide {
+    every loose_other in wide { can_meet_both(room, visits, wide, loose, loose_other) }
+  } by {
+    room_stays_for_pair(visits, narrow, wide, room, loose, loose_other)
+  }
+}
+
+// The stricter pair has a difference that's no smaller, and no more visits to make it up from.
+proof fn room_stays_for_pair(
+  visits: Counts,
+  narrow: [Condition],
+  wide: [Condition],
+  room: Int,
+  loose: Condition,
+  loose_other: Condition,
+) {
+  require are_enough_for(room, visits, narrow)
+  require any strict in narrow { is_stricter(strict, loose) }
+  require any strict in narrow { is_stricter(strict, loose_other) }
+  require every entry in visits.entry_list() { entry.value >= 0 }
+  require every source: Text {
+    if is_usable(source, narrow) { is_usable(source, wide) }
+  }
+
+  claim can_meet_both(room, visits, wide, loose, loose_other)
+
+  prove every strict in narrow {
+    every strict_other in narrow {
+      if is_stricter(strict, loose) and is_stricter(strict_other, loose_other) {
+        can_meet_both(room, visits, wide, loose, loose_other)
+      }
+    }
+  } by {
+    prove can_meet_both(room, visits, narrow, strict, strict_other)
+    prove 0
+      <= usable_beyond(visits, narrow, strict, strict_other)
+      <= usable_beyond(visits, wide, loose, loose_other)
+  }
 }

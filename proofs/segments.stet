@@ -289,7 +289,15 @@ proof fn room_is_true(
     condition.fewest == 0
       or members <= usable_within(outside, segment, condition) / condition.fewest
   } by {
-    members_need_visits(outside, stream, keys, cutoff, segment, condition)
+    members_need_visits(outside, stream, keys, cutoff, segment, condition.fewest, source => {
+      condition.covers(source)
+    })
+  }
+
+  prove every condition in segment {
+    every other in segment { can_meet_both(members, outside, segment, condition, other) }
+  } by {
+    members_need_visits_beyond(outside, stream, keys, cutoff, segment, condition, other)
   }
 }
 
@@ -299,25 +307,25 @@ proof fn members_need_visits(
   keys: [u64],
   cutoff: u64,
   segment: [Condition],
-  condition: Condition,
+  fewest: Int,
+  is_counted: fn(Text) -> Bool,
 ) {
   require are_keys_of(keys, stream), are_unsampled(outside, stream, cutoff)
-  require any listed in segment { identical(listed, condition) }
+  require every key in keys {
+    if belongs(stream, key, segment) { key_visits_where(stream, key, is_counted) >= fewest }
+  }
 
-  claim members_outside(stream, keys, cutoff, segment) * condition.fewest
-    <= usable_within(outside, segment, condition)
+  claim members_outside(stream, keys, cutoff, segment) * fewest
+    <= total_where(outside, source => is_usable(source, segment) and is_counted(source))
 
   unsampled_by_key(outside, stream, keys, cutoff, source => {
-    is_usable(source, segment) and condition.covers(source)
+    is_usable(source, segment) and is_counted(source)
   })
 
   prove every key in keys {
     if belongs(stream, key, segment) {
-      key_visits_where(
-        stream,
-        key,
-        source => is_usable(source, segment) and condition.covers(source),
-      ) >= condition.fewest
+      key_visits_where(stream, key, source => is_usable(source, segment) and is_counted(source))
+        >= fewest
     }
   } by {
     if belongs(stream, key, segment) { member_visits_are_usable(stream, key, segment) }
@@ -329,14 +337,48 @@ proof fn members_need_visits(
     key => if key < cutoff {
       0
     } else {
-      key_visits_where(
-        stream,
-        key,
-        source => is_usable(source, segment) and condition.covers(source),
-      )
+      key_visits_where(stream, key, source => is_usable(source, segment) and is_counted(source))
     },
-    condition.fewest,
+    fewest,
   )
+}
+
+// Each member made up the difference between a fewest and a most outside the second one's group.
+proof fn members_need_visits_beyond(
+  outside: Counts,
+  stream: [Event],
+  keys: [u64],
+  cutoff: u64,
+  segment: [Condition],
+  condition: Condition,
+  other: Condition,
+) {
+  require are_keys_of(keys, stream), are_unsampled(outside, stream, cutoff)
+  require any listed in segment { identical(listed, condition) }
+  require any listed in segment { identical(listed, other) }
+
+  claim can_meet_both(
+    members_outside(stream, keys, cutoff, segment),
+    outside,
+    segment,
+    condition,
+    other,
+  )
+
+  if other.most is some(most) and most < condition.fewest {
+    prove every key in keys {
+      key_visits_where(stream, key, source => condition.covers(source) and not other.covers(source))
+        >= key_visits_where(stream, key, source => condition.covers(source))
+          - key_visits_where(stream, key, source => other.covers(source))
+    }
+
+    members_need_visits(outside, stream, keys, cutoff, segment, condition.fewest - most, source => {
+      condition.covers(source) and not other.covers(source)
+    })
+
+    prove members_outside(stream, keys, cutoff, segment) * (condition.fewest - most)
+      <= usable_beyond(outside, segment, condition, other)
+  }
 }
 
 proof fn each_needs(keys: [u64], passes: fn(u64) -> Bool, amount: fn(u64) -> Int, fewest: Int) {

@@ -192,6 +192,14 @@ test "two conditions that leave room for nobody make a size exact" {
   ]) == "0"
 }
 
+test "two conditions that leave room for nobody in the base make a share exact" {
+  var summary = news_and_sport(), n = 0
+  while summary.counts_of("reader-{n}") is none { n += 2 }
+  summary.add("reader-{n}", "local")
+  found = summary.share(topped_up_to(2), [visited("news")]) else panic("no share")
+  expect "{found}" == "100.0%"
+}
+
 // The blog has 950 readers and 1,000 visits, and more than its share of them are sampled.
 test "a range keeps its margin when the sample scales up to more than the visits allow" {
   var summary = news_and_sport()

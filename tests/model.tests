@@ -241,6 +241,12 @@ fn Model.room(self, rules: [Rule]) -> Int {
   for rule in rules.filter(rule => rule.fewest > 0) {
     sites = rule.sites().filter(site => open.has(site))
     room = min(room, @unsampled().sum(reader => reader.visits_to(sites)) / rule.fewest)
+    for other in rules {
+      difference = rule.fewest - (other.most else continue)
+      if difference <= 0 { continue }
+      rest = sites.filter(site => not other.sites().has(site))
+      room = min(room, @unsampled().sum(reader => reader.visits_to(rest)) / difference)
+    }
   }
 
   room
