@@ -217,3 +217,20 @@ test "a range with no margin is widened by one, upward if the visits allow" {
   expect summary.counts_of("reader-919") is none
   expect "{summary.spread_within(["blog"]).reach()}" == "about 1 (1 to 2, thin support)"
 }
+
+// Each reader comes to one of 50 "a" sources and one of 50 "b" sources, which all have 2,000.
+test "a plan's totals allow for close choices, except for the last" {
+  var summary = Summary(2027)
+  for n in 0..100_000 {
+    summary.add("reader-{n}", "a-{n % 50}")
+    summary.add("reader-{n}", "b-{n / 2000}")
+  }
+
+  steps = summary.plan(summary.sources(), 2)
+  expect steps[9].source == "a-18" and "{steps[9].gain}" == "about 265 (190 to 350)"
+  expect "{steps[9].total}" == "about 1,495 (974 to 1,681)"        // The truth is 1,000.
+  expect "{steps[49].total}" == "about 27,523 (22,419 to 28,287)"  // The truth is 24,960.
+  expect "{steps[99].gain}" == "about 1,815 (1,621 to 2,000)"
+  expect "{steps[99].total}" == "about 100,000 (98,558 to 100,000)"
+  expect steps[99].total == summary.spread().at_least(2)
+}
