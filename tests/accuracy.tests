@@ -1,5 +1,6 @@
 // Compares the estimates with the truth over many seeds, each of which draws a different sample.
-import reach { Condition, Estimate, Spread, Summary }
+import random
+import reach { Condition, Estimate, Spread, Step, Summary }
 
 const readers = 4000
 const capacity = 256
@@ -172,4 +173,51 @@ test "an overlap and its share are centered on the truth, with ranges that aren'
   for found in shares { total += found.value }
   expect (total / F64(seeds) - truth).abs() <= 0.01
   expect shares.all(found => found.quality == :supported and found.high - found.low < 0.15)
+}
+
+// Each reader's visits, each of which is to a site that's drawn at random.
+fn roaming_readers(sites: Int, visits: Int) -> List<List<Text>> {
+  var rng = random.new(1), audience = List.filled(readers, List<Text>())
+  for edit reader in audience {
+    for _ in 0..visits { reader.push("site {rng.below(sites)}") }
+  }
+
+  audience
+}
+
+// The number of readers who have n visits to the first step's source, the first two, and so on.
+fn true_totals(audience: [List<Text>], steps: [Step], n: Int) -> List<Int> {
+  order = Set.of(steps.map(step => step.source))
+  var gains = List.filled(steps.size, 0)
+  for reader in audience {
+    gains[reader.filter_map(site => order.position(site)).sorted()[n - 1]] += 1
+  }
+
+  List.filled_by(steps.size, at => gains[..at + 1].sum())
+}
+
+// The sites are of like size, so luck decides their order, and each seed has its own truth.
+test "the ranges of a plan's totals hold the truth, though the sample chose the order" {
+  set_time_limit(120s)
+  sites = each(30, 5)
+  audience = roaming_readers(sites, visits: 3)
+  var held = List.filled(3, List.filled(sites, 0))
+  for seed in 0..seeds {
+    var summary = Summary(u64(seed), 2 * capacity)
+    for reader, visited in audience {
+      for site in visited { summary.add(u64(reader).le_bytes(), site) }
+    }
+
+    for n in 1..=3 {
+      steps = summary.plan(summary.sources(), n)
+      for at, truth in true_totals(audience, steps, n) {
+        if steps[at].total.low <= truth <= steps[at].total.high { held[n - 1][at] += 1 }
+      }
+    }
+  }
+
+  // The first total is just the first gain, whose range doesn't allow for the choosing.
+  for by_step in held {
+    for count in by_step[1..] { expect count >= seeds * 92 / 100 }
+  }
 }
