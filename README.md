@@ -81,7 +81,8 @@ summary, at the cost of wider ranges.
 ## Reading an estimate
 
 An `Estimate` has a `value`, a range from `low` to `high` that holds the truth about 19 times in 20,
-and its `support`, the number of sampled keys behind it. Its `quality` is one of these:
+and its `support`, the number of sampled keys behind it. A plan's ranges can miss more often, as
+"Comparing sources" explains. An estimate's `quality` is one of these:
 
 - `:exact`: it's the same, whoever made the visits outside the sample. That's always so until the
   summary discards a key.
@@ -154,11 +155,27 @@ range rounded outward.
 **Plans.** `plan(candidates, n)` returns a `Step` for each distinct candidate, with its `source`,
 `gain` and `total`. The gain is the size of the segment that has n visits or more with this source,
 and fewer with just those before it. Each step takes the gain with the highest value, even a thin
-one or zero, and a tie goes to the name that sorts first. The total is `at_least(n)` within the
-sources so far.
+one or zero, and a tie goes to the name that sorts first. The total has the value, high end and
+support of `at_least(n)` within the sources so far.
 
+The winner of a close choice tends to be overestimated, since luck in the sample helped it win. So a
+total's range allows for that:
+
+- A step is close if any candidate that's left has a gain whose high end is above the winner's low
+  end. A close step's allowance is its gain's value less its gain's low end.
+- A total's low end is its value less all the allowances so far, this step's included, if that's
+  lower than the low end of `at_least(n)`. Its flag follows from the new range.
+- It never goes below what's certain: the sampled keys, and one more where there must be one.
+- The last total involves no choice, and isn't widened.
+
+A sample can't settle how much of a win was luck, so this rule has limits:
+
+- Totals' values still run high after close choices, and their ranges may be wider than needed.
+- A gain's range doesn't allow for the choosing, and the first total is the same as its gain.
+- Among many sources of like size, the early totals' ranges can still miss. With 300 sources of
+  1,000 readers each, who all came twice to just that one, the first total for n = 1 held the truth
+  for 1 seed of 100, the tenth for 51, and the twentieth for 96.
 - Each number is estimated alone, so the gains needn't add up to the totals.
-- The winner of a close choice tends to be overestimated, since luck in the sample helped it win.
 
 ## Limits
 
@@ -242,7 +259,8 @@ that's far too narrow, and so a thin estimate or share that's called supported.
   how a share is rounded for printing.
 - That a segment gets the same estimate as a spread or an exclusive audience, in several wordings.
 - The rest of a plan. It's compared with a slow one that asks for each gain and total by its
-  definition, and test/large_plan.stet times a large one.
+  definition, and test/large_plan.stet times a large one. The ranges of its totals after the first
+  are tried against the truth, for 5 and 30 sources of like size.
 - Which failure a refused merge gives, and its message.
 - The hash, which is SipHash-2-4.
 - That damaged bytes are refused, that equal summaries give the same bytes, and that bytes from the

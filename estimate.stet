@@ -84,7 +84,21 @@ pub fn combine(known: Count, guess: Guess, least: Count, room: Count, support: C
     if rest < room { high += 1 } else { low -= 1 }
   }
 
-  quality: Quality = if least == room {
+  flagged(value, low, high, support)
+}
+
+// Extends the range down to this, unless it already starts lower.
+internal fn Estimate.widened_to(self, low: Count) -> Estimate {
+  claim result.low == min(@low, low)
+  claim result.value == @value and result.high == @high and result.support == @support
+
+  flagged(@value, min(@low, low), @high, @support)
+}
+
+fn flagged(value: Int, low: Int, high: Int, support: Int) -> Estimate {
+  proved require 0 <= low <= value <= high
+
+  quality: Quality = if low == high {
     :exact
   } else if support < min_support or high - low > value {
     :thin

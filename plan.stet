@@ -29,6 +29,7 @@ pub fn of(sample: Sample, unsampled: Counts, names: [Text], enough: Visits) -> L
 
   var left = candidates(sample, unsampled, names), steps = List<Step>()
   var chosen = Chosen { enough, cutoff: sample.cutoff, sampled: List.filled(sample.keys.size, 0) }
+  var allowance = 0  // How much of the total may be the luck that won close choices.
 
   // They're sorted by name, and a tie goes to the first.
   while left.find_max_by(candidate => chosen.gain_of(candidate).value) is some(at) {
@@ -38,8 +39,12 @@ pub fn of(sample: Sample, unsampled: Counts, names: [Text], enough: Visits) -> L
 
     best = left.remove(at)
     gain = chosen.gain_of(best)
+    allowance += chosen.allowance_for(gain, left)
     chosen.add(best)
-    steps.push(Step { source: best.name, gain, total: chosen.total() })
+
+    // The last total has every candidate, whatever their order, so luck in choosing can't raise it.
+    total = chosen.total(if left.is_empty() { 0 } else { allowance })
+    steps.push(Step { source: best.name, gain, total })
   }
 
   steps
@@ -100,20 +105,27 @@ fn Chosen.sampled_gain(self, candidate: Candidate) -> Count {
   candidate.sampled.count(((key, visits)) => @sampled[key] < @enough <= @sampled[key] + visits)
 }
 
+// How much of a winning gain may be luck, which is none unless a loser came close.
+fn Chosen.allowance_for(self, gain: Estimate, losers: [Candidate]) -> Count {
+  // Without this, each step of an exact plan would weigh every loser twice.
+  if gain.low == gain.value { return 0 }
+
+  is_close = losers.any(loser => @gain_of(loser).high > gain.low)
+  if is_close { gain.value - gain.low } else { 0 }
+}
+
 fn Chosen.add(edit self, candidate: Candidate) {
   @reached += @sampled_gain(candidate)
   @unsampled_visits += candidate.unsampled_visits
   for (key, visits) in candidate.sampled { @sampled[key] += visits }
 }
 
-// The same as `at_least` gives for the spread within the chosen sources.
-fn Chosen.total(self) -> Estimate {
-  estimate.of_keys(
-    @reached,
-    least: if @enough == 1 { min(@unsampled_visits, 1) } else { 0 },
-    room: @unsampled_visits / @enough,
-    cutoff: @cutoff,
-  )
+// What `at_least` gives for the spread within the chosen sources, with a range that reaches the
+// allowance below its value, or as far as is possible.
+fn Chosen.total(self, allowance: Count) -> Estimate {
+  least = if @enough == 1 { min(@unsampled_visits, 1) } else { 0 }
+  total = estimate.of_keys(@reached, least, room: @unsampled_visits / @enough, cutoff: @cutoff)
+  total.widened_to(max(total.value - allowance, @reached + least))
 }
 
 // The most keys that can have come to it.

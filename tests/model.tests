@@ -356,26 +356,47 @@ test "narrowing a segment never raises its size or its share" (
 }
 
 // Follows the definition of a plan, by asking for the size of every segment that it speaks of.
-fn slow_plan(summary: Summary, candidates: [Text], n: Int) -> List<reach.Step> {
-  var chosen = List<Text>(), steps = List<reach.Step>()
-  for _ in Set.of(candidates) {
-    var choices = List<reach.Step>()
-    for source in candidates.filter(name => not chosen.has(name)) {
-      together = chosen + [source]
+fn Model.expect_plan(self, summary: Summary, candidates: [Text], n: Int) {
+  steps = summary.plan(candidates, n)
+  expect steps.size == Set.of(candidates).size
+
+  var chosen = List<Text>(), allowances = 0
+  for step in steps {
+    var choices = List<(Text, Estimate)>()
+    for source in Set.of(candidates).filter(name => not chosen.has(name)) {
       gain = summary.segment_size([
-        Condition(:only(together), fewest: n),
+        Condition(:only(chosen + [source]), fewest: n),
         Condition(:only(chosen), most: n - 1),
       ])
 
-      choices.push(reach.Step { source, gain, total: summary.spread_within(together).at_least(n) })
+      choices.push((source, gain))
     }
 
-    best = choices.sorted_by(step => (-step.gain.value, step.source[..]))[0]
-    chosen.push(best.source)
-    steps.push(best)
-  }
+    choices.sort_by(((source, gain)) => (-gain.value, source[..]))
+    expect (step.source, step.gain) == choices[0]
+    chosen.push(step.source)
+    if choices[1..].any(((_, gain)) => gain.high > step.gain.low) {
+      allowances += step.gain.value - step.gain.low
+    }
 
-  steps
+    own = summary.spread_within(chosen).at_least(n)
+    if choices.size == 1 {
+      expect step.total == own
+    } else {
+      has_one_more = n == 1 and @unsampled().any(reader => reader.visits_to(chosen) > 0)
+      certain = own.support + if has_one_more { 1 } else { 0 }
+      expect_widened(step.total, own, low: max(certain, min(own.low, own.value - allowances)))
+    }
+  }
+}
+
+fn expect_widened(found: Estimate, own: Estimate, low: Int) {
+  expect (found.low, found.value, found.high, found.support)
+    == (low, own.value, own.high, own.support)
+
+  is_weak = own.support < 30 or own.high - low > own.value
+  is_exact = own.quality == :exact
+  expect found.quality == if is_exact { :exact } else if is_weak { :thin } else { :supported }
 }
 
 type FewSites = List<u8> where it.size <= 16
@@ -387,13 +408,13 @@ test "a plan agrees with its definition" (
   chosen: FewSites,  // It may be empty, name a site twice, or name one that had no visit.
 ) {
   set_time_limit(120s)
-  var summary = summary_of(seed, capacity, traffic(seed, readers))
-  summary.add("ann", "tiny")
-  summary.add("bob", "small", 2)
+  var visits = traffic(seed, readers)
+  visits.push(Visit { reader: readers, site: "tiny", times: 1 })
+  visits.push(Visit { reader: readers + 1, site: "small", times: 2 })
+  summary = summary_of(seed, capacity, visits)
+  model = model_of(seed, capacity, visits)
   some_sites = chosen.map(n => "site {n % (site_count + 1)}")
   for candidates in [some_sites, some_sites.first_items(2) + ["tiny", "small", "nowhere"]] {
-    for n in [1, 2, 3, 500] {
-      expect summary.plan(candidates, n) == slow_plan(summary, candidates, n)
-    }
+    for n in [1, 2, 3, 500] { model.expect_plan(summary, candidates, n) }
   }
 }
