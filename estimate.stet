@@ -66,6 +66,15 @@ pub fn of_keys(sampled: Count, least: Count, room: Count, cutoff: Cutoff) -> Est
   combine(sampled, guess, least, room, support: sampled)
 }
 
+// Just the value of that estimate, which is much quicker to work out than its range.
+pub fn value_of_keys(sampled: Count, least: Count, room: Count, cutoff: Cutoff) -> Int {
+  require least <= room
+
+  claim result == of_keys(sampled, least, room, cutoff).value
+
+  sampled + Int(scale_to_rest(sampled, cutoff).clamp(least, room))
+}
+
 // Adds a guess to what's known. The rest is certainly from `least` to `room`, so the guess is too.
 pub fn combine(known: Count, guess: Guess, least: Count, room: Count, support: Count) -> Estimate {
   require least <= room

@@ -32,7 +32,7 @@ pub fn of(sample: Sample, unsampled: Counts, names: [Text], enough: Visits) -> L
   var allowance = 0  // How much of the total may be the luck that won close choices.
 
   // They're sorted by name, and a tie goes to the first.
-  while left.find_max_by(candidate => chosen.gain_of(candidate).value) is some(at) {
+  while left.find_max_by(candidate => chosen.value_of_gain(candidate)) is some(at) {
     decreases left.size
     invariant every step in steps { step.gain.high <= all_visits(sample, unsampled, step.source) }
     invariant every each in left { each.most_keys() <= all_visits(sample, unsampled, each.name) }
@@ -91,14 +91,22 @@ fn candidates(sample: Sample, unsampled: Counts, names: [Text]) -> List<Candidat
 fn Chosen.gain_of(self, candidate: Candidate) -> Estimate {
   claim result.high <= candidate.most_keys()
 
-  // A key that's gained made one of the candidate's visits, and enough in all.
+  (least, room) = @unsampled_gain(candidate)
+  estimate.of_keys(@sampled_gain(candidate), least, room, @cutoff)
+}
+
+fn Chosen.value_of_gain(self, candidate: Candidate) -> Int {
+  (least, room) = @unsampled_gain(candidate)
+  estimate.value_of_keys(@sampled_gain(candidate), least, room, @cutoff)
+}
+
+// The fewest and the most keys that it can gain outside the sample.
+fn Chosen.unsampled_gain(self, candidate: Candidate) -> (Count, Count) {
   visits = candidate.unsampled_visits
-  estimate.of_keys(
-    @sampled_gain(candidate),
-    least: if @enough == 1 and @unsampled_visits == 0 { min(visits, 1) } else { 0 },
-    room: min(visits, (visits + @unsampled_visits) / @enough),
-    cutoff: @cutoff,
-  )
+  least = if @enough == 1 and @unsampled_visits == 0 { min(visits, 1) } else { 0 }
+
+  // A key that's gained made one of the candidate's visits, and enough in all.
+  (least, min(visits, (visits + @unsampled_visits) / @enough))
 }
 
 fn Chosen.sampled_gain(self, candidate: Candidate) -> Count {
