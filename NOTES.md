@@ -1,11 +1,9 @@
 # Notes
 
 ## Open questions about the spec
-- Should a summary take in a smaller one that has discarded a key which it would have to keep? The
-  ticket on merging small sites lists no such refusal, but that key's counts are gone, so the merge
-  would break rules 3 and 6, and its saved bytes wouldn't load. For now just those merges are
-  refused. An example is 2,000 readers at a capacity of 1,024, merged into an empty default summary.
-  Accepting them means giving up those rules, and thinning the whole sample to the small site's rate.
+- Should a close step's allowance grow with the number of candidates that came close? With the
+  ticket's rule, which is what's built, the early totals among hundreds of like sources still
+  usually miss the truth, unflagged. README.md has an example, under the limits of a plan.
 
 ## Rules that must always hold
 1. A retained key's counts are exact, for every source.
@@ -42,4 +40,5 @@
 - A segment has a reader outside the sample if one of them must be in it, whoever made the visits.
 - A share's range is kept to what the room outside the sample allows, so one that isn't called exact
   can still be "about 0.0% (0.0% to 0.0%, thin support)".
+- A plan's total is widened by the allowances so far even if the candidates left have no visits.
 - A share is flagged by its own range, before that's rounded for printing.

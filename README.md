@@ -78,6 +78,9 @@ merge the largest audiences first, and try a refused summary again after the oth
 refused, that site needs a larger capacity. Until then you can merge the other way, into the smaller
 summary, at the cost of wider ranges.
 
+If every site is smaller and has overflowed, an empty summary refuses the whole network, in any
+order. Giving the sites the same capacity as the receiver avoids this.
+
 ## Reading an estimate
 
 An `Estimate` has a `value`, a range from `low` to `high` that holds the truth about 19 times in 20,
@@ -92,6 +95,9 @@ and its `support`, the number of sampled keys behind it. A plan's ranges can mis
 
 Go by a thin estimate's range, since its value can be far off. Each estimate is made alone, so a
 histogram's bins needn't add up to the reach.
+
+A barely supported estimate tends to be high, since luck in the sample may be what gave it enough
+support. So a report that hides the thin estimates overstates its small audiences.
 
 A count's typical error is 1/√support, so 0.8% for the reach at the default capacity. A cap's range
 allows for very busy keys, such as crawlers, that the sample may have missed. It's wide, and so
@@ -220,7 +226,6 @@ Of every estimate, whether it's from `spread()`, `spread_within` or `exclusive_a
   sampled counts and the total that they're set against are of those sources alone.
 - If it isn't exact, it's `:thin` just when its support is under 30 or its range is wider than its
   value, and `is_thin()` says so.
-- Its range has no width just when it's called `:exact`.
 - Its value is within its range. The range starts no lower than what the sampled keys add, and never
   goes above the total of visits to those sources.
 - An estimate of keys is its support divided by the share of hashes that's sampled, but it never
@@ -244,6 +249,9 @@ Of segments and shares:
 
 A plan's gain, and its range, never exceed that source's visits.
 
+Any `Estimate`, including a segment's or a plan's, has a range of no width just when it's called
+`:exact`. That isn't so of a share.
+
 Every call checks that a share's value is within its range, and that the range is within 0% to 100%.
 
 That any range is wide enough to hold the truth is only tested. The proofs alone would allow one
@@ -255,6 +263,7 @@ that's far too narrow, and so a thin estimate or share that's called supported.
   long-tailed audience, and for one source beside a busier one.
 - That a range holds the truth about 19 times in 20, even if it's thin. That's also tried with
   crawlers, from just past the capacity to ten times it.
+- Where a range's margin is measured from, and which way one of no width is widened.
 - That the ranges of segments and shares hold the truth too, including shares near 0% and 100%, and
   how a share is rounded for printing.
 - That a segment gets the same estimate as a spread or an exclusive audience, in several wordings.
