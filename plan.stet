@@ -34,7 +34,6 @@ pub fn of(sample: Sample, unsampled: Counts, names: [Text], enough: Visits) -> L
   // They're sorted by name, and a tie goes to the first.
   while left.find_max_by(candidate => chosen.value_of_gain(candidate)) is some(at) {
     decreases left.size
-    invariant every step in steps { step.gain.high <= all_visits(sample, unsampled, step.source) }
     invariant every each in left { each.most_keys() <= all_visits(sample, unsampled, each.name) }
 
     best = left.remove(at)

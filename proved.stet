@@ -15,8 +15,8 @@ import ./sample {
   total_of, total_within,
 }
 import ./segment {
-  Condition, are_enough_for, can_meet, can_meet_both, usable_beyond, is_enough_alone, is_in,
-  is_room, is_usable, is_within_limits, must_have_someone, room_for, total_where, usable_total,
+  Condition, are_enough_for, can_meet, can_meet_both, is_enough_alone, is_in, is_room, is_usable,
+  is_within_limits, must_have_someone, room_for, total_where, usable_beyond, usable_total,
   usable_within,
 }
 import ./spread { Bin, Spread }

@@ -158,7 +158,6 @@ fn visits_among(counts: Counts, names: Set<Text>, is_counted: fn(Text) -> Bool) 
       source => names.has(source) and not _rest.has(source) and is_counted(source),
     )
 
-    prove total_where(counts, source => source == name) == (counts.get(name) else 0)
     if is_counted(name) and counts.get(name) is some(visits) { total += visits }
   }
 

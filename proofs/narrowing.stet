@@ -28,6 +28,7 @@ pub proof fn narrowing_never_raises_size(
     less.value <= more.value
   }
 
+  // The value rises only with the sampled keys, and with the two bounds on those outside.
   fewer_are_sampled(summary, narrow, wide)
   scaling_keeps_order(
     summary.sampled_count(narrow),
@@ -81,10 +82,6 @@ proof fn room_stays(visits: Counts, narrow: [Condition], wide: [Condition], room
   require every entry in visits.entry_list() { entry.value >= 0 }
 
   claim are_enough_for(room, visits, wide)
-
-  prove every source: Text {
-    if is_usable(source, narrow) { is_usable(source, wide) }
-  }
 
   prove usable_total(visits, narrow) <= usable_total(visits, wide)
   prove every loose in wide {

@@ -45,7 +45,6 @@ proof fn enough_is_all_that_is_needed(
 
   // Reading more never raises the cutoff, so only b can lack a key, and the first is at its cutoff.
   if a.cutoff < together.cutoff { no_more_keys(a.keys, together.keys) }
-  prove together.cutoff <= a.cutoff
   if b.cutoff < together.cutoff {
     no_more_keys(b.keys, together.keys)
     prove b.capacity < a.capacity

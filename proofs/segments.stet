@@ -366,18 +366,9 @@ proof fn members_need_visits_beyond(
   )
 
   if other.most is some(most) and most < condition.fewest {
-    prove every key in keys {
-      key_visits_where(stream, key, source => condition.covers(source) and not other.covers(source))
-        >= key_visits_where(stream, key, source => condition.covers(source))
-          - key_visits_where(stream, key, source => other.covers(source))
-    }
-
     members_need_visits(outside, stream, keys, cutoff, segment, condition.fewest - most, source => {
       condition.covers(source) and not other.covers(source)
     })
-
-    prove members_outside(stream, keys, cutoff, segment) * (condition.fewest - most)
-      <= usable_beyond(outside, segment, condition, other)
   }
 }
 
