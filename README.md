@@ -178,9 +178,10 @@ A sample can't settle how much of a win was luck, so this rule has limits:
 
 - Totals' values still run high after close choices, and their ranges may be wider than needed.
 - A gain's range doesn't allow for the choosing, and the first total is the same as its gain.
-- Among many sources of like size, the early totals' ranges can still miss. With 300 sources of
-  1,000 readers each, who all came twice to just that one, the first total for n = 1 held the truth
-  for 1 seed of 100, the tenth for 51, and the twentieth for 96.
+- A close step's allowance doesn't grow with the number of rivals. So among many sources of like
+  size, the early totals' ranges can still miss. With 300 sources of 1,000 readers each, who all
+  came twice to just that one, the first total for n = 1 held the truth for 1 seed of 100, the tenth
+  for 51, and the twentieth for 96.
 - Each number is estimated alone, so the gains needn't add up to the totals.
 
 ## Limits
