@@ -1,4 +1,4 @@
-const seed = 2027
+import ./tests/examples { find_key, seed }
 
 type Reader = Int where 0 <= it < 16
 type SmallCapacity = Int where 1 <= it <= 12
@@ -242,10 +242,10 @@ test "keys that just reach a cap lose nothing, so they don't support its estimat
 
 test "a crawler's visits are counted once, whether or not it's sampled" {
   is_sampled = each(false, true)
-  var summary = ordinary_readers(), n = 0
-  while (summary.counts_of("crawler {n}") is not none) != is_sampled { n += 1 }
-  summary.add("crawler {n}", "news", 1_000_003)
-  expect (summary.counts_of("crawler {n}") is not none) == is_sampled
+  var summary = ordinary_readers()
+  crawler = find_key(summary, "crawler ", is_sampled)
+  summary.add(crawler, "news", 1_000_003)
+  expect (summary.counts_of(crawler) is not none) == is_sampled
 
   removed = summary.spread().removed_by_cap(3)
   expect removed.low <= 1_012_000 <= removed.high and removed.high - removed.low < 10_000
@@ -276,21 +276,19 @@ test "a source that had visits has a reader, even if none of them is sampled" {
 }
 
 test "a cap's range allows for a crawler that was missed by a sample of most of the readers" {
-  var summary = Summary(seed, 1024), n = 0
+  var summary = Summary(seed, 1024)
   for reader in 0..1200 { summary.add("reader {reader}", "news") }
-  while summary.counts_of("crawler {n}") is not none { n += 1 }
-  summary.add("crawler {n}", "news", 50_000)
+  summary.add(find_key(summary, "crawler ", is_sampled: false), "news", 50_000)
 
   removed = summary.spread().removed_by_cap(10_000)
   expect removed.low <= 40_000 <= removed.high
 }
 
 test "a cap's range holds the truth beside more visits than a float can count" {
-  var summary = Summary(0, 100), n = 0
+  var summary = Summary(0, 100)
   for reader in 0..1000 { summary.add("reader {reader}", "news") }
-  while summary.counts_of("crawler {n}") is not none { n += 1 }
   visits = (1 << 62) + 300
-  summary.add("crawler {n}", "news", visits)
+  summary.add(find_key(summary, "crawler ", is_sampled: false), "news", visits)
 
   removed = summary.spread().removed_by_cap(1)
   expect removed.low <= visits - 1 <= removed.high

@@ -1,5 +1,6 @@
 // Worked examples of comparing sources.
 import reach { Condition, Summary }
+import ./examples { avoided, find_key, news_and_sport, visited }
 
 // There's room for everyone, so every answer is exact.
 fn six_readers() -> Summary {
@@ -22,24 +23,12 @@ fn six_readers() -> Summary {
   summary
 }
 
-// The merged summary of README.md's first example.
-fn news_and_sport() -> Summary {
-  var news = Summary(seed: 2027), sport = Summary(seed: 2027)
-  for n in 0..100_000 { news.add("reader-{n}", "news", visits: 1 + n % 2) }
-  for n in 60_000..150_000 { sport.add("reader-{n}", "sport") }
-  news.merge(sport)
-  news
-}
-
 fn with_small_sources() -> Summary {
   var summary = news_and_sport()
   for n in 0..100 { summary.add("reader-{n}", "local") }
   summary.add("reader-0", "tiny")
   summary
 }
-
-fn visited(source: Str) -> Condition { Condition(:only([source]), fewest: 1) }
-fn avoided(source: Str) -> Condition { Condition(:only([source]), most: 0) }
 
 fn Summary.size_text(self, conditions: [Condition]) -> Text { "{@segment_size(conditions)}" }
 
@@ -117,9 +106,8 @@ test "a base with no sampled reader gives no share, even if its size is exact" {
 }
 
 test "a share is only exact if no base reader can be outside the sample" {
-  var summary = news_and_sport(), n = 0
-  while summary.counts_of("reader-{n}") is none { n += 1 }
-  summary.add("reader-{n}", "local")
+  var summary = news_and_sport()
+  summary.add(find_key(summary, "reader-", is_sampled: true), "local")
   expect summary.share_text("local", "news") == "100.0%"
   expect summary.share_text("news", "nowhere") == "about 0.0% (0.0% to 0.0%, thin support)"
 }
@@ -193,9 +181,9 @@ test "two conditions that leave room for nobody make a size exact" {
 }
 
 test "two conditions that leave room for nobody in the base make a share exact" {
-  var summary = news_and_sport(), n = 0
-  while summary.counts_of("reader-{n}") is none { n += 2 }
-  summary.add("reader-{n}", "local")
+  // The readers with even numbers came to news just once.
+  var summary = news_and_sport()
+  summary.add(find_key(summary, "reader-", is_sampled: true, step: 2), "local")
   found = summary.share(topped_up_to(2), [visited("news")]) else panic("no share")
   expect "{found}" == "100.0%"
 }

@@ -1,22 +1,12 @@
 // Worked examples of merging summaries with different capacities.
-import reach { Condition, Mismatch, Summary, TooManyVisits }
-
-const seed = 2027
+import reach { Mismatch, Summary, TooManyVisits }
+import ./examples { news_and_sport, seed, visited }
 
 fn small_summary() -> Summary {
   var summary = Summary(seed, 2)
   summary.add("Ann", "local")
   summary.add("Cy", "local", 2)
   summary
-}
-
-// The merged summary of README.md's first example.
-fn network() -> Summary {
-  var news = Summary(seed), sport = Summary(seed)
-  for n in 0..100_000 { news.add("reader-{n}", "news", visits: 1 + n % 2) }
-  for n in 60_000..150_000 { sport.add("reader-{n}", "sport") }
-  news.merge(sport)
-  news
 }
 
 fn local_site(readers: Int, capacity: Int = 1024) -> Summary {
@@ -76,25 +66,25 @@ test "a smaller summary's keys can push out the receiver's" {
 }
 
 test "an empty summary of the least capacity changes nothing" {
-  var summary = network()
+  var summary = news_and_sport()
   before = summary.to_bytes()
   summary.merge(Summary(seed, 1))
   expect summary.to_bytes() == before
 }
 
 test "a network keeps its whole sample when it takes in a small site" {
-  var summary = network()
+  var summary = news_and_sport()
   summary.merge(local_site(900))
   expect summary.reach_text() == "about 150,345 (148,127 to 152,579)"
   expect "{summary.exclusive_audience("local")}" == "about 376 (265 to 505)"
 
-  on_both = [Condition(:only(["sport"]), fewest: 1), Condition(:only(["local"]), fewest: 1)]
+  on_both = [visited("sport"), visited("local")]
   expect "{summary.segment_size(on_both)}" == "about 367 (257 to 495)"
 }
 
 test "a small site that takes in a network keeps its own capacity" {
   var summary = local_site(900)
-  summary.merge(network())
+  summary.merge(news_and_sport())
   expect summary.capacity() == 1024
   expect summary.reach_text() == "about 151,132 (141,718 to 160,844)"
 }
@@ -121,18 +111,18 @@ test "a site that has discarded keys is refused until the receiver doesn't need 
     == "the smaller summary has discarded keys that the larger one would have to keep"
   expect summary.merge(site) fails Mismatch.smaller_capacity
 
-  summary.merge(network())
+  summary.merge(news_and_sport())
   summary.merge(site)
 
-  var together = network()
+  var together = news_and_sport()
   for n in 149_500..154_500 { together.add("reader-{n}", "local") }
   expect summary.to_bytes() == together.to_bytes()
 }
 
 test "a site that samples a smaller share of its readers than the network needs more capacity" {
-  var summary = network()
+  var summary = news_and_sport()
   expect summary.merge(local_site(20_000)) fails Mismatch.smaller_capacity
-  expect summary == network()
+  expect summary == news_and_sport()
   summary.merge(local_site(20_000, capacity: 4096))
   expect summary.retained() == 16_384
 }
