@@ -16,7 +16,7 @@ fn visits_of(audience: Audience, reader: Int) -> Int {
 }
 
 // Every third reader comes only to sport. The others come to news once, and to sport after that.
-fn summary_of(audience: Audience, seed: u64) -> Summary {
+fn two_sites(audience: Audience, seed: u64) -> Summary {
   var summary = Summary(seed, capacity)
   for reader in 0..readers {
     key = u64(reader).le_bytes()
@@ -43,8 +43,7 @@ test "estimates are centered on the truth, and their ranges hold it" {
   set_time_limit(120s)
   audience = each(Audience.all)
   truth = List.filled_by(readers, reader => visits_of(audience, reader))
-  summaries =
-    List.filled_by(seeds, seed => summary_of(audience, u64(seed)) catch e { panic("{e}") })
+  summaries = List.filled_by(seeds, seed => two_sites(audience, u64(seed)) catch e { panic("{e}") })
   spreads = summaries.map(summary => summary.spread())
 
   expect_calibrated(spreads.map(spread => spread.reach()), readers)
@@ -163,7 +162,7 @@ test "an overlap and its share are centered on the truth, with ranges that aren'
   set_time_limit(120s)
   news = [Condition(:only(["news"]), fewest: 1)]
   sport = [Condition(:only(["sport"]), fewest: 1)]
-  summaries = List.filled_by(seeds, seed => summary_of(:even, u64(seed)) catch e { panic("{e}") })
+  summaries = List.filled_by(seeds, seed => two_sites(:even, u64(seed)) catch e { panic("{e}") })
   both = List.filled_by(readers, n => n).count(n => n % 3 != 0 and visits_of(:even, n) > 1)
   expect_calibrated(summaries.map(summary => summary.segment_size(news[..] + sport)), both)
 

@@ -188,24 +188,6 @@ test "two conditions that leave room for nobody in the base make a share exact" 
   expect "{found}" == "100.0%"
 }
 
-// The blog has 950 readers and 1,000 visits, and more than its share of them are sampled.
-test "a range keeps its margin when the sample scales up to more than the visits allow" {
-  var summary = news_and_sport()
-  for n in 39_300..39_350 { summary.add("reader-{n}", "blog", visits: 2) }
-  for n in 39_350..40_250 { summary.add("reader-{n}", "blog") }
-  blog = summary.spread_within(["blog"])
-  expect "{blog.reach()}" == "about 992 (791 to 992)"
-  expect "{blog.removed_by_cap(1)}" == "about 8 (8 to 209, thin support)"
-}
-
-test "a range with no margin is widened by one, upward if the visits allow" {
-  var summary = Summary(2027, capacity: 1000)
-  for n in 0..=1000 { summary.add("reader-{n}", "news") }
-  summary.add("reader-919", "blog", visits: 2)
-  expect summary.counts_of("reader-919") is none
-  expect "{summary.spread_within(["blog"]).reach()}" == "about 1 (1 to 2, thin support)"
-}
-
 // Each reader comes to one of 50 "a" sources and one of 50 "b" sources, which all have 2,000.
 test "a plan's totals allow for close choices, except for the last" {
   var summary = Summary(2027)

@@ -1,4 +1,4 @@
-// The summary, conditions and keys that the worked examples share.
+// The summaries, conditions and keys that the worked examples share.
 import reach { Condition, Summary }
 
 pub const seed = 2027
@@ -25,4 +25,11 @@ pub fn find_key(summary: Summary, prefix: Str, is_sampled: Bool, step: Int = 1) 
   var n = 0
   while (summary.counts_of("{prefix}{n}") is not none) != is_sampled { n += step }
   "{prefix}{n}"
+}
+
+// 20,000 readers come from one to five times each, so a cap of 3 removes 12,000 of their visits.
+pub fn ordinary_readers() -> Summary {
+  var summary = Summary(seed, 1024)
+  for reader in 0..20_000 { summary.add("reader {reader}", "news", 1 + reader % 5) }
+  summary
 }

@@ -1,8 +1,59 @@
-// Worked examples of merging summaries with different capacities.
+// Merging summaries, whether their capacities are the same or not.
 import reach { Mismatch, Summary, TooManyVisits }
 import ./examples { news_and_sport, seed, visited }
+import ./streams { Event, SmallCapacity, summary_of }
 
-fn small_summary() -> Summary {
+test "merging equals reading it all, in any order" (
+  capacity: SmallCapacity,
+  first: List<Event>,
+  second: List<Event>,
+) {
+  var merged = summary_of(capacity, first)
+  merged.merge(summary_of(capacity + each(0, 3), second))
+  expect merged == summary_of(capacity, first + second)
+  expect merged == summary_of(capacity, (first + second).reversed())
+}
+
+test "any capacity merges, unless a key that's needed was discarded" (
+  capacity: SmallCapacity,
+  first: List<Event>,
+  second: List<Event>,
+  later: List<Event>,
+) {
+  together = summary_of(capacity, first + second)
+  for other_capacity in 1..=13 {
+    other = summary_of(other_capacity, second)
+    is_needed_key_lost = second.any(event => {
+      key = "reader {event.reader}"
+      other.counts_of(key) is none and together.counts_of(key) is not none
+    })
+
+    var merged = summary_of(capacity, first)
+    if is_needed_key_lost {
+      expect merged.merge(other) fails Mismatch.smaller_capacity
+      expect merged == summary_of(capacity, first)
+    } else {
+      merged.merge(other)
+      expect merged == together and Summary.from_bytes(merged.to_bytes()) == together
+      merged.merge(summary_of(capacity, later))
+      expect merged == summary_of(capacity, first + second + later)
+    }
+  }
+}
+
+test "a summary that wouldn't merge correctly is refused" {
+  var summary = Summary(seed, 8)
+  summary.add("ann", "news")
+  before = copy summary
+  expect summary.merge(Summary(seed + 1, 8)) fails Mismatch.different_seed
+
+  var overflowed = Summary(seed, 6)
+  for reader in 0..8 { overflowed.add("reader {reader}", "sport") }
+  expect summary.merge(overflowed) fails Mismatch.smaller_capacity
+  expect summary == before
+}
+
+fn two_local_readers() -> Summary {
   var summary = Summary(seed, 2)
   summary.add("Ann", "local")
   summary.add("Cy", "local", 2)
@@ -32,7 +83,7 @@ test "a summary takes in a smaller one, which is left as it was" {
   var summary = Summary(seed, 10)
   summary.add("Ann", "news", 3)
   summary.add("Bob", "news")
-  small = small_summary()
+  small = two_local_readers()
   before = small.to_bytes()
   summary.merge(small)
   expect summary.capacity() == 10 and summary.retained() == 3
@@ -44,7 +95,7 @@ test "a summary takes in a smaller one, which is left as it was" {
 
 test "after a smaller summary is loaded and merged, the receiver still has its own room" {
   var summary = Summary(seed)
-  summary.merge(Summary.from_bytes(small_summary().to_bytes()))
+  summary.merge(Summary.from_bytes(two_local_readers().to_bytes()))
   expect summary.capacity() == 16_384 and summary.reach_text() == "2"
   for n in 0..100 { summary.add("reader-{n}", "news") }
   expect summary.reach_text() == "102"
@@ -56,7 +107,7 @@ test "a smaller summary's keys can push out the receiver's" {
   summary.add("Ann", "news", 3)
   summary.add("Bob", "news")
   summary.add("Di", "news", 2)
-  summary.merge(small_summary())
+  summary.merge(two_local_readers())
   expect summary.capacity() == 3 and summary.visits == 9 and summary.retained() == 3
   expect summary.counts_of("Bob") == Map.of_pairs([("news", 1)])
   expect summary.counts_of("Cy") == Map.of_pairs([("local", 2)])
@@ -91,7 +142,7 @@ test "a small site that takes in a network keeps its own capacity" {
 
 test "a smaller summary is still refused for its seed, or for too many visits" {
   // These reasons come first, even if it has also discarded a key that's needed.
-  var small = small_summary()
+  var small = two_local_readers()
   if each(false, true) { small.add("Di", "local") }
 
   var other_seed = Summary(1, 10)

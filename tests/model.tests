@@ -34,7 +34,7 @@ fn traffic(seed: u64, readers: Int) -> List<Visit> {
 }
 
 // Reads the stream in three parts, which are saved, loaded and merged, and then reads the rest.
-fn summary_of(seed: u64, capacity: Int, visits: [Visit]) -> Summary {
+fn read_in_parts(seed: u64, capacity: Int, visits: [Visit]) -> Summary {
   var summary = Summary(seed, capacity)
   size = visits.size / 4
   for part in 0..3 {
@@ -138,7 +138,7 @@ test "a spread agrees with the model, over all the sources or some" (
 ) {
   set_time_limit(120s)
   visits = traffic(seed, readers)
-  summary = summary_of(seed, capacity, visits)
+  summary = read_in_parts(seed, capacity, visits)
   model = model_of(seed, capacity, visits)
   model.expect_spread(summary.spread(), all_sites())
 
@@ -153,7 +153,7 @@ test "each source's total and exclusive audience agree with the model" (
 ) {
   set_time_limit(120s)
   visits = traffic(seed, readers)
-  summary = summary_of(seed, capacity, visits)
+  summary = read_in_parts(seed, capacity, visits)
   model = model_of(seed, capacity, visits)
   expect summary.visits == visits.sum(visit => visit.times)
   expect summary.sources() == Set.of(visits.map(visit => visit.site)).keys().sorted()
@@ -175,7 +175,7 @@ test "a sample of thousands of keys is the same however it was put together" {
   set_time_limit(120s)
   capacity = each(1500, 4000, 5000)
   visits = traffic(1, 4000)
-  summary = summary_of(1, capacity, visits)
+  summary = read_in_parts(1, capacity, visits)
   model_of(1, capacity, visits).expect_spread(summary.spread(), all_sites())
 
   var backward = Summary(1, capacity)
@@ -272,7 +272,7 @@ test "a segment's size agrees with the model" (
 ) {
   set_time_limit(120s)
   visits = traffic(seed, readers)
-  summary = summary_of(seed, capacity, visits)
+  summary = read_in_parts(seed, capacity, visits)
   model = model_of(seed, capacity, visits)
   var rng = random.new(Int(seed >> 2))
   for _ in 0..10 {
@@ -286,7 +286,7 @@ test "a segment's size agrees with the model" (
 test "a share agrees with the model" (seed: u64, readers: Readers, capacity: SmallCapacity) {
   set_time_limit(120s)
   visits = traffic(seed, readers)
-  summary = summary_of(seed, capacity, visits)
+  summary = read_in_parts(seed, capacity, visits)
   model = model_of(seed, capacity, visits)
   var rng = random.new(Int(seed >> 2))
   for _ in 0..10 {
@@ -338,7 +338,7 @@ test "narrowing a segment never raises its size or its share" (
   capacity: SmallCapacity,
 ) {
   set_time_limit(120s)
-  summary = summary_of(seed, capacity, traffic(seed, readers))
+  summary = read_in_parts(seed, capacity, traffic(seed, readers))
   var rng = random.new(Int(seed >> 2))
   for _ in 0..10 {
     rules = random_segment(edit rng)
@@ -411,7 +411,7 @@ test "a plan agrees with its definition" (
   var visits = traffic(seed, readers)
   visits.push(Visit { reader: readers, site: "tiny", times: 1 })
   visits.push(Visit { reader: readers + 1, site: "small", times: 2 })
-  summary = summary_of(seed, capacity, visits)
+  summary = read_in_parts(seed, capacity, visits)
   model = model_of(seed, capacity, visits)
   some_sites = chosen.map(n => "site {n % (site_count + 1)}")
   for candidates in [some_sites, some_sites.first_items(2) + ["tiny", "small", "nowhere"]] {
