@@ -1,13 +1,16 @@
 // Compares a summary with a model that keeps every visit, on streams with hundreds of readers and a
 // dozen sources. The model shares no code with the package.
 import random
-import reach { Condition, Estimate, Spread, Summary }
+import reach { Condition, Estimate, Quality, Spread, Summary }
 import siphash
 
 const site_count = 12
 
 type Readers = Int where 1 <= it <= 400
 type SmallCapacity = Int where 1 <= it <= 200
+
+// What's generated for each run of a test.
+data Trial { seed: u64, readers: Readers, capacity: SmallCapacity }
 
 data Visit { reader: Int, site: Text, times: Int }
 
@@ -66,6 +69,15 @@ fn model_of(seed: u64, capacity: Int, visits: [Visit]) -> Model {
   Model { readers: readers.values().sorted_by(reader => reader.hash), capacity }
 }
 
+// A summary and a model of the same traffic, which ends with these extra visits.
+fn Trial.set_up(self, extra: [Visit] = []) -> (Summary, Model) {
+  visits = traffic(@seed, @readers) + extra
+  (read_in_parts(@seed, @capacity, visits), model_of(@seed, @capacity, visits))
+}
+
+// Draws the questions to ask, apart from the traffic.
+fn Trial.rng(self) -> random.Rng { random.new(Int(@seed >> 2)) }
+
 fn Model.sampled(self) -> [Reader] { @readers.first_items(@capacity) }
 
 fn Model.unsampled(self) -> [Reader] { @readers[@sampled().size..] }
@@ -80,6 +92,12 @@ fn Reader.visits_to(self, sites: [Text]) -> Int {
   @visits.entry_list().sum(entry => if sites.has(entry.key) { entry.value } else { 0 })
 }
 
+// The rule for a flag, as README.md gives it.
+fn flag(is_exact: Bool, support: Int, is_wider_than_value: Bool) -> Quality {
+  is_weak = support < 30 or is_wider_than_value
+  if is_exact { :exact } else if is_weak { :thin } else { :supported }
+}
+
 // Checks an estimate of the sum of an amount over all the readers. Those outside the sample add
 // from `least` to `room`, for all that the summary knows.
 fn Model.expect_sum(self, found: Estimate, least: Int, room: Int, amount: fn(Reader) -> Int) {
@@ -88,9 +106,7 @@ fn Model.expect_sum(self, found: Estimate, least: Int, room: Int, amount: fn(Rea
   expect known + least <= found.low <= found.value <= found.high <= known + room
   expect (found.low == found.high) == (least == room)
   expect found.support == @sampled().count(reader => amount(reader) > 0)
-
-  is_weak = found.support < 30 or found.high - found.low > found.value
-  expect found.quality == if least == room { :exact } else if is_weak { :thin } else { :supported }
+  expect found.quality == flag(least == room, found.support, found.high - found.low > found.value)
 }
 
 fn Model.expect_count(self, found: Estimate, least: Int, room: Int, passes: fn(Reader) -> Bool) {
@@ -131,30 +147,21 @@ fn Model.expect_spread(self, spread: Spread, sites: [Text]) {
 fn all_sites() -> List<Text> { List.filled_by(site_count, n => "site {n}") }
 
 test "a spread agrees with the model, over all the sources or some" (
-  seed: u64,
-  readers: Readers,
-  capacity: SmallCapacity,
+  trial: Trial,
   chosen: List<u8>,  // It may be empty, name a site twice, or name one that had no visit.
 ) {
   set_time_limit(120s)
-  visits = traffic(seed, readers)
-  summary = read_in_parts(seed, capacity, visits)
-  model = model_of(seed, capacity, visits)
+  (summary, model) = trial.set_up()
   model.expect_spread(summary.spread(), all_sites())
 
   sites = chosen.map(n => "site {n % (site_count + 1)}")
   model.expect_spread(summary.spread_within(sites), sites)
 }
 
-test "each source's total and exclusive audience agree with the model" (
-  seed: u64,
-  readers: Readers,
-  capacity: SmallCapacity,
-) {
+test "each source's total and exclusive audience agree with the model" (trial: Trial) {
   set_time_limit(120s)
-  visits = traffic(seed, readers)
-  summary = read_in_parts(seed, capacity, visits)
-  model = model_of(seed, capacity, visits)
+  (summary, model) = trial.set_up()
+  visits = traffic(trial.seed, trial.readers)
   expect summary.visits == visits.sum(visit => visit.times)
   expect summary.sources() == Set.of(visits.map(visit => visit.site)).keys().sorted()
 
@@ -265,16 +272,10 @@ fn Model.has_someone(self, rules: [Rule]) -> Bool {
   })
 }
 
-test "a segment's size agrees with the model" (
-  seed: u64,
-  readers: Readers,
-  capacity: SmallCapacity,
-) {
+test "a segment's size agrees with the model" (trial: Trial) {
   set_time_limit(120s)
-  visits = traffic(seed, readers)
-  summary = read_in_parts(seed, capacity, visits)
-  model = model_of(seed, capacity, visits)
-  var rng = random.new(Int(seed >> 2))
+  (summary, model) = trial.set_up()
+  var rng = trial.rng()
   for _ in 0..10 {
     rules = random_segment(edit rng)
     found = summary.segment_size(conditions_of(rules))
@@ -283,12 +284,10 @@ test "a segment's size agrees with the model" (
   }
 }
 
-test "a share agrees with the model" (seed: u64, readers: Readers, capacity: SmallCapacity) {
+test "a share agrees with the model" (trial: Trial) {
   set_time_limit(120s)
-  visits = traffic(seed, readers)
-  summary = read_in_parts(seed, capacity, visits)
-  model = model_of(seed, capacity, visits)
-  var rng = random.new(Int(seed >> 2))
+  (summary, model) = trial.set_up()
+  var rng = trial.rng()
   for _ in 0..10 {
     base = random_segment(edit rng)
     other = random_segment(edit rng)
@@ -305,9 +304,8 @@ fn Model.expect_share(self, share: reach.Share?, base: [Rule], other: [Rule]) {
   expect found.value == F64(found.support) / F64(in_base.size)
   expect 0.0 <= found.low <= found.value <= found.high <= 1.0
 
-  is_weak = found.support < 30 or found.high - found.low > found.value
   is_exact = @room(base) == 0
-  expect found.quality == if is_exact { :exact } else if is_weak { :thin } else { :supported }
+  expect found.quality == flag(is_exact, found.support, found.high - found.low > found.value)
   if is_exact {
     everyone = @readers.filter(reader => reader.meets(base))
     truth = F64(everyone.count(reader => reader.meets(other))) / F64(everyone.size)
@@ -332,14 +330,10 @@ fn narrower_than(rules: [Rule], extra: Rule) -> List<List<Rule>> {
   found
 }
 
-test "narrowing a segment never raises its size or its share" (
-  seed: u64,
-  readers: Readers,
-  capacity: SmallCapacity,
-) {
+test "narrowing a segment never raises its size or its share" (trial: Trial) {
   set_time_limit(120s)
-  summary = read_in_parts(seed, capacity, traffic(seed, readers))
-  var rng = random.new(Int(seed >> 2))
+  (summary, _) = trial.set_up()
+  var rng = trial.rng()
   for _ in 0..10 {
     rules = random_segment(edit rng)
     wide = conditions_of(rules)
@@ -393,26 +387,21 @@ fn Model.expect_plan(self, summary: Summary, candidates: [Text], n: Int) {
 fn expect_widened(found: Estimate, own: Estimate, low: Int) {
   expect (found.low, found.value, found.high, found.support)
     == (low, own.value, own.high, own.support)
-
-  is_weak = own.support < 30 or own.high - low > own.value
-  is_exact = own.quality == :exact
-  expect found.quality == if is_exact { :exact } else if is_weak { :thin } else { :supported }
+  expect found.quality == flag(own.quality == :exact, own.support, own.high - low > own.value)
 }
 
 type FewSites = List<u8> where it.size <= 16
 
 test "a plan agrees with its definition" (
-  seed: u64,
-  readers: Readers,
-  capacity: SmallCapacity,
+  trial: Trial,
   chosen: FewSites,  // It may be empty, name a site twice, or name one that had no visit.
 ) {
   set_time_limit(120s)
-  var visits = traffic(seed, readers)
-  visits.push(Visit { reader: readers, site: "tiny", times: 1 })
-  visits.push(Visit { reader: readers + 1, site: "small", times: 2 })
-  summary = read_in_parts(seed, capacity, visits)
-  model = model_of(seed, capacity, visits)
+  (summary, model) = trial.set_up(extra: [
+    Visit { reader: trial.readers, site: "tiny", times: 1 },
+    Visit { reader: trial.readers + 1, site: "small", times: 2 },
+  ])
+
   some_sites = chosen.map(n => "site {n % (site_count + 1)}")
   for candidates in [some_sites, some_sites.first_items(2) + ["tiny", "small", "nowhere"]] {
     for n in [1, 2, 3, 500] { model.expect_plan(summary, candidates, n) }
