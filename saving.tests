@@ -42,6 +42,15 @@ test "bytes that were cut short or had a bit flipped are refused" {
   }
 }
 
+fn refusal(encoded: [u8]) -> Text {
+  _ = Summary.from_bytes(encoded) catch e { return "{e}" }
+  panic("the bytes were loaded")
+}
+
+test "no bytes at all are refused, with a message" {
+  expect refusal([]) == "the bytes aren't a summary, or were damaged"
+}
+
 // The checksum of nothing is zero, so this one would otherwise pass.
 test "four zero bytes are damaged" { expect Summary.from_bytes([0, 0, 0, 0]) fails :damaged }
 

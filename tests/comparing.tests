@@ -126,6 +126,17 @@ test "a plan takes the highest gain each time, and the first name in a tie" {
   expect summary.plan([], 1).is_empty()
 }
 
+test "names are compared and sorted byte for byte, and may be empty" {
+  var summary = Summary(2027)
+  for (reader, source) in [("ann", "news"), ("Ann", "News"), ("", ""), ("bob", "é")] {
+    summary.add(reader, source)
+  }
+
+  expect summary.sources() == ["", "News", "news", "é"]
+  expect summary.plan_text(["é", "news", "News", ""], 1)
+    == [": 1, 1", "News: 1, 2", "news: 1, 3", "é: 1, 4"]
+}
+
 test "a plan's gains and totals have ranges" {
   [first, second] = news_and_sport().plan(["sport", "news"], 1) else panic("not two steps")
   expect first.source == "news" and first.gain == first.total
@@ -180,6 +191,14 @@ test "two conditions that leave room for nobody make a size exact" {
   ]) == "0"
 }
 
+test "a size isn't exact if it takes three conditions to see that there's room for nobody" {
+  expect news_and_sport().size_text([
+    Condition(:only(["news", "sport"]), fewest: 3),
+    Condition(:only(["news"]), most: 1),
+    Condition(:only(["sport"]), most: 1),
+  ]) == "about 0 (0 to 33, thin support)"
+}
+
 test "two conditions that leave room for nobody in the base make a share exact" {
   // The readers with even numbers came to news just once.
   var summary = news_and_sport()
@@ -189,13 +208,18 @@ test "two conditions that leave room for nobody in the base make a share exact" 
 }
 
 // Each reader comes to one of 50 "a" sources and one of 50 "b" sources, which all have 2,000.
-test "a plan's totals allow for close choices, except for the last" {
+fn like_sources() -> Summary {
   var summary = Summary(2027)
   for n in 0..100_000 {
     summary.add("reader-{n}", "a-{n % 50}")
     summary.add("reader-{n}", "b-{n / 2000}")
   }
 
+  summary
+}
+
+test "a plan's totals allow for close choices, except for the last" {
+  summary = like_sources()
   steps = summary.plan(summary.sources(), 2)
   expect steps[9].source == "a-18" and "{steps[9].gain}" == "about 265 (190 to 350)"
   expect "{steps[9].total}" == "about 1,495 (974 to 1,681)"        // The truth is 1,000.
@@ -203,4 +227,13 @@ test "a plan's totals allow for close choices, except for the last" {
   expect "{steps[99].gain}" == "about 1,815 (1,621 to 2,000)"
   expect "{steps[99].total}" == "about 100,000 (98,558 to 100,000)"
   expect steps[99].total == summary.spread().at_least(2)
+}
+
+test "a total allows for close choices even if the candidates left have no visits" {
+  summary = like_sources()
+  steps = summary.plan(summary.sources() + ["nowhere"], 2)
+  expect steps.size == 101
+  expect steps[99].source == "b-36" and "{steps[99].total}" == "about 100,000 (86,399 to 100,000)"
+  expect steps[100].source == "nowhere" and "{steps[100].gain}" == "0"
+  expect "{steps[100].total}" == "about 100,000 (98,558 to 100,000)"
 }

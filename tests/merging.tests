@@ -1,6 +1,6 @@
 // Merging summaries, whether their capacities are the same or not.
 import reach { Mismatch, Summary, TooManyVisits }
-import ./examples { news_and_sport, seed, visited }
+import ./examples { news_and_sport, seed, sport_site, visited }
 import ./streams { Event, SmallCapacity, summary_of }
 
 test "merging equals reading it all, in any order" (
@@ -51,6 +51,14 @@ test "a summary that wouldn't merge correctly is refused" {
   for reader in 0..8 { overflowed.add("reader {reader}", "sport") }
   expect summary.merge(overflowed) fails Mismatch.smaller_capacity
   expect summary == before
+}
+
+test "a summary that's merged twice has its visits counted twice" {
+  var summary = news_and_sport()
+  summary.merge(sport_site())
+  expect summary.visits == 330_000 and summary.visits_to("sport") == 180_000
+  expect summary.reach_text() == "about 150,033 (147,820 to 152,262)"
+  expect "{summary.spread().at_least(3)}" == "about 40,091 (38,946 to 41,251)"
 }
 
 fn two_local_readers() -> Summary {

@@ -27,6 +27,16 @@ test "the histogram has each sampled key once" (capacity: SmallCapacity, events:
   for bin in bins { expect bin.keys == summary.spread().exactly(bin.visits) }
 }
 
+test "each of a histogram's bins has its own range and support" {
+  bins = news_and_sport().spread().histogram()
+  expect bins.map(bin => "{bin.visits}: {bin.keys}") == [
+    "1: about 79,329 (77,720 to 80,955)",
+    "2: about 50,383 (49,101 to 51,682)",
+    "3: about 20,320 (19,505 to 21,151)",
+  ]
+  expect bins.map(bin => bin.keys.support) == [8663, 5502, 2219]
+}
+
 test "an empty summary has exactly nobody" {
   expect "{Summary(seed).spread().reach()}" == "0" and Summary(seed).spread().histogram() == []
 }
