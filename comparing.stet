@@ -12,12 +12,13 @@ pub fn Summary.segment_size(self, conditions: [Condition]) -> Estimate {
   )
 
   unsampled = @unsampled_visits()
-  estimate.of_keys(
-    @sampled_in(conditions),
+  keys = Tally {
+    sampled: @sampled_in(conditions),
     least: if has_someone(unsampled, conditions) { 1 } else { 0 },
     room: room_for(unsampled, conditions),
-    cutoff: @sample.cutoff,
-  )
+  }
+
+  estimate.of_keys(keys, @sample.cutoff)
 }
 
 // The share of the keys in one segment that are also in another. Returns none if no key in the base
@@ -34,8 +35,8 @@ pub fn Summary.share(self, base: [Condition], other: [Condition]) -> Share? {
   unsampled = @unsampled_visits()
   both = base + other
   share.of(
-    share.Keys { sampled: @sampled_in(both), room: room_for(unsampled, both) },
-    share.Keys { sampled: @sampled_in(base), room: room_for(unsampled, base) },
+    Tally { sampled: @sampled_in(both), room: room_for(unsampled, both) },
+    Tally { sampled: @sampled_in(base), room: room_for(unsampled, base) },
     @sample.cutoff,
   )
 }

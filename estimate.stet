@@ -1,10 +1,10 @@
 // Scales what's in the sample up to all the keys, and says how far to trust the answer.
 //
 // An estimate is what the sampled keys are known to add, plus a guess at what the others do.
-import ./sample { Cutoff, hash_space }
+import ./sample { Cutoff, Visits, hash_space }
 
 // With fewer sampled keys than this, a count can easily be off by a third.
-pub const min_support = 30
+const min_support = 30
 
 // A likely range reaches this many standard errors each way, and so misses about one time in
 // twenty.
@@ -16,6 +16,11 @@ pub type Quality =
   | exact  // It's the same, whoever made the visits outside the sample.
   | supported
   | thin  // Too few sampled keys are behind it, or its range is wider than its value.
+
+// Flags an estimate or a share. Its range is wide if that's wider than its value.
+pub fn quality_of(is_exact: Bool, support: Int, is_wide: Bool) -> Quality {
+  if is_exact { :exact } else if support < min_support or is_wide { :thin } else { :supported }
+}
 
 pub type Estimate {
   pub readonly value: Int,
@@ -52,41 +57,49 @@ internal fn Quality.describe(self, value: Str, range: Str) -> Text {
   }
 }
 
+// What's certain of a count, usually of keys. The sampled keys add `sampled` to it, and the others
+// add from `least` to `room`, whoever made their visits.
+pub data Tally { sampled: Count, least: Count = 0, room: Count } where least <= room
+
+// The keys that came this many times or more. Takes the number of them in the sample, and the
+// visits of all the keys outside it.
+pub fn Tally.at_least(visits: Visits, sampled: Count, unsampled_visits: Count) -> Tally {
+  least = if visits == 1 { min(unsampled_visits, 1) } else { 0 }
+  Tally { sampled, least, room: unsampled_visits / visits }
+}
+
 // What the keys outside the sample probably add to a sum, and the likely range of that. They're
 // whole numbers, so that a guess can be taken from a large total without rounding it.
 pub data Guess { value: i128, low: i128, high: i128 }
 
-// Estimates how many keys pass a test. Outside the sample, from `least` to `room` of them do.
-pub fn of_keys(sampled: Count, least: Count, room: Count, cutoff: Cutoff) -> Estimate {
-  require least <= room
+// Estimates how many keys pass a test.
+pub fn of_keys(keys: Tally, cutoff: Cutoff) -> Estimate {
+  claim scales_up(result, keys.sampled, keys.least, keys.room, cutoff)
 
-  claim scales_up(result, sampled, least, room, cutoff)
-
-  guess = guess_rest(sampled, squares: F64(sampled), most_per_key: 1, room: room, cutoff: cutoff)
-  combine(sampled, guess, least, room, support: sampled)
+  guess =
+    guess_rest(keys.sampled, F64(keys.sampled), most_per_key: 1, room: keys.room, cutoff: cutoff)
+  combine(keys, guess, support: keys.sampled)
 }
 
 // Just the value of that estimate, which is much quicker to work out than its range.
-pub fn value_of_keys(sampled: Count, least: Count, room: Count, cutoff: Cutoff) -> Int {
-  require least <= room
+pub fn value_of_keys(keys: Tally, cutoff: Cutoff) -> Int {
+  claim result == of_keys(keys, cutoff).value
 
-  claim result == of_keys(sampled, least, room, cutoff).value
-
-  sampled + Int(scale_to_rest(sampled, cutoff).clamp(least, room))
+  keys.sampled + Int(scale_to_rest(keys.sampled, cutoff).clamp(keys.least, keys.room))
 }
 
-// Adds a guess to what's known. The rest is certainly from `least` to `room`, so the guess is too.
-pub fn combine(known: Count, guess: Guess, least: Count, room: Count, support: Count) -> Estimate {
-  require least <= room
+// Adds a guess to what the sampled keys add, after bringing it within what's possible.
+pub fn combine(known: Tally, guess: Guess, support: Count) -> Estimate {
+  claim result.value == known.sampled + max(known.least, min(guess.value, known.room))
+  claim result.support == support
+  claim known.sampled + known.least <= result.low and result.high <= known.sampled + known.room
+  claim (result.quality == :exact) == (known.least == known.room)
 
-  claim result.value == known + max(least, min(guess.value, room)) and result.support == support
-  claim known + least <= result.low and result.high <= known + room
-  claim (result.quality == :exact) == (least == room)
-
+  Tally { sampled, least, room } = known
   rest = Int(guess.value.clamp(least, room))
-  value = known + rest
-  var low = known + Int(guess.low.clamp(least, rest))
-  var high = known + Int(guess.high.clamp(rest, room))
+  value = sampled + rest
+  var low = sampled + Int(guess.low.clamp(least, rest))
+  var high = sampled + Int(guess.high.clamp(rest, room))
 
   // A range of no width would pass for a certain answer.
   if low == high and least < room {
@@ -107,14 +120,7 @@ internal fn Estimate.widened_to(self, low: Count) -> Estimate {
 fn flagged(value: Int, low: Int, high: Int, support: Int) -> Estimate {
   proved require 0 <= low <= value <= high
 
-  quality: Quality = if low == high {
-    :exact
-  } else if support < min_support or high - low > value {
-    :thin
-  } else {
-    :supported
-  }
-
+  quality = quality_of(is_exact: low == high, support: support, is_wide: high - low > value)
   Estimate { value, low, high, support, quality }
 }
 

@@ -2,7 +2,7 @@
 //
 // Each step weighs every source that's left. Asking for a segment's size would read the whole
 // sample for each of them, so here a source has a list of just the keys that came to it.
-import ./estimate { Count, Estimate }
+import ./estimate { Count, Estimate, Tally }
 import ./sample { Counts, Cutoff, Sample, Visits, are_positive, count_of }
 
 pub data Step {
@@ -90,22 +90,20 @@ fn candidates(sample: Sample, unsampled: Counts, names: [Text]) -> List<Candidat
 fn Chosen.gain_of(self, candidate: Candidate) -> Estimate {
   claim result.high <= candidate.most_keys()
 
-  (least, room) = @unsampled_gain(candidate)
-  estimate.of_keys(@sampled_gain(candidate), least, room, @cutoff)
+  estimate.of_keys(@tally_of_gain(candidate), @cutoff)
 }
 
 fn Chosen.value_of_gain(self, candidate: Candidate) -> Int {
-  (least, room) = @unsampled_gain(candidate)
-  estimate.value_of_keys(@sampled_gain(candidate), least, room, @cutoff)
+  estimate.value_of_keys(@tally_of_gain(candidate), @cutoff)
 }
 
-// The fewest and the most keys that it can gain outside the sample.
-fn Chosen.unsampled_gain(self, candidate: Candidate) -> (Count, Count) {
+fn Chosen.tally_of_gain(self, candidate: Candidate) -> Tally {
   visits = candidate.unsampled_visits
   least = if @enough == 1 and @unsampled_visits == 0 { min(visits, 1) } else { 0 }
 
   // A key that's gained made one of the candidate's visits, and enough in all.
-  (least, min(visits, (visits + @unsampled_visits) / @enough))
+  room = min(visits, (visits + @unsampled_visits) / @enough)
+  Tally { sampled: @sampled_gain(candidate), least, room }
 }
 
 fn Chosen.sampled_gain(self, candidate: Candidate) -> Count {
@@ -130,9 +128,9 @@ fn Chosen.add(edit self, candidate: Candidate) {
 // What `at_least` gives for the spread within the chosen sources, with a range that reaches the
 // allowance below its value, or as far as is possible.
 fn Chosen.total(self, allowance: Count) -> Estimate {
-  least = if @enough == 1 { min(@unsampled_visits, 1) } else { 0 }
-  total = estimate.of_keys(@reached, least, room: @unsampled_visits / @enough, cutoff: @cutoff)
-  total.widened_to(max(total.value - allowance, @reached + least))
+  keys = Tally.at_least(@enough, @reached, @unsampled_visits)
+  total = estimate.of_keys(keys, @cutoff)
+  total.widened_to(max(total.value - allowance, keys.sampled + keys.least))
 }
 
 // The most keys that can have come to it.

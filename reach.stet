@@ -12,7 +12,7 @@ import bytes { Bytes }
 import crc
 import siphash
 import sorted
-import ./estimate { Count, scales_up }
+import ./estimate { Count, Tally, scales_up }
 import ./plan
 import ./sample { Counts, Cutoff, Hash, Sample, add_counts, are_positive, count_of, hash_space }
 import ./segment { has_someone, meets_all, room_for }
@@ -247,7 +247,7 @@ pub fn Summary.exclusive_audience(self, source: Str) -> Estimate {
   // If every visit outside the sample was to this source, whoever made them came to no other.
   has_them_all = unsampled_visits == @visits - @sampled_visits().sum()
   least = if has_them_all { min(unsampled_visits, 1) } else { 0 }
-  estimate.of_keys(exclusive, least, room: unsampled_visits, cutoff: @sample.cutoff)
+  estimate.of_keys(Tally { sampled: exclusive, least, room: unsampled_visits }, @sample.cutoff)
 }
 
 // Summaries from different versions of this package only merge correctly if this never changes.

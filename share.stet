@@ -1,5 +1,5 @@
 // Estimates what share of one set of keys, the base, is also in another.
-import ./estimate { Count, Quality, deviations, min_support }
+import ./estimate { Count, Quality, Tally, deviations, quality_of }
 import ./sample { Cutoff, hash_space }
 
 // Its value and range are fractions, from 0 to 1.
@@ -37,11 +37,8 @@ pub Share is Shown {
 
 fn percent(thousandths: Int) -> Text { "{thousandths / 10}.{thousandths % 10}%" }
 
-// How many keys of a set are in the sample, and the most that can be outside it.
-pub data Keys { sampled: Count, room: Count }
-
-// Returns none if no key of the base is sampled.
-pub fn of(both: Keys, base: Keys, cutoff: Cutoff) -> Share? {
+// Returns none if no key of the base is sampled. A tally's `least` plays no part in a share.
+pub fn of(both: Tally, base: Tally, cutoff: Cutoff) -> Share? {
   require both.sampled <= base.sampled
 
   claim (result is none) == (base.sampled == 0)
@@ -62,14 +59,7 @@ pub fn of(both: Keys, base: Keys, cutoff: Cutoff) -> Share? {
     high = min(highest, 1.0 - likely_low(base.sampled - both.sampled, base.sampled, cutoff))
   }
 
-  quality: Quality = if base.room == 0 {
-    :exact
-  } else if both.sampled < min_support or high - low > value {
-    :thin
-  } else {
-    :supported
-  }
-
+  quality = quality_of(is_exact: base.room == 0, support: both.sampled, is_wide: high - low > value)
   Share { value, low, high, support: both.sampled, base_support: base.sampled, quality }
 }
 

@@ -1,7 +1,7 @@
 const one_in_eight: Cutoff = 1 << 60
 
 fn text_of(both: Count, base: Count, room: Count) -> Text {
-  found = of(Keys { sampled: both, room }, Keys { sampled: base, room }, one_in_eight)
+  found = of(Tally { sampled: both, room }, Tally { sampled: base, room }, one_in_eight)
   "{found else return "no share"}"
 }
 

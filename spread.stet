@@ -1,6 +1,7 @@
 // The spread of visit counts: how many keys came once, twice or many times.
 import ./estimate {
-  Count, Estimate, Guess, guess_rest, scale_to_rest, scaled_to_rest, scales_up, scaling_keeps_order,
+  Count, Estimate, Guess, Tally, guess_rest, scale_to_rest, scaled_to_rest, scales_up,
+  scaling_keeps_order,
 }
 import ./sample { Cutoff, Visits }
 
@@ -44,12 +45,8 @@ pub fn Spread.at_least(self, visits: Visits) -> Estimate {
   claim result.high * visits <= @all_visits()
 
   proof keys_need_visits(@sampled, visits)
-  estimate.of_keys(
-    @sampled.count(each_key => each_key >= visits),
-    least: if visits == 1 { min(@unsampled_visits, 1) } else { 0 },
-    room: @unsampled_visits / visits,
-    cutoff: @cutoff,
-  )
+  sampled = @sampled.count(each_key => each_key >= visits)
+  estimate.of_keys(Tally.at_least(visits, sampled, @unsampled_visits), @cutoff)
 }
 
 // The number of keys that came just this many times.
@@ -110,13 +107,9 @@ pub fn Spread.removed_by_cap(self, cap: Visits) -> Estimate {
     high: i128(@unsampled_visits) - rest_kept.low,
   }
 
-  estimate.combine(
-    removed,
-    rest_removed,
-    least: 0,
-    room: max(@unsampled_visits - cap, 0),  // The most is removed if one key has all those visits.
-    support: @sampled.count(visits => visits > cap),
-  )
+  // Outside the sample, the most is removed if one key made all the visits.
+  known = Tally { sampled: removed, room: max(@unsampled_visits - cap, 0) }
+  estimate.combine(known, rest_removed, support: @sampled.count(visits => visits > cap))
 }
 
 // Whether the sample's visits scale up to the exact total, to within three standard errors of a
@@ -132,7 +125,7 @@ fn Spread.accounts_for_visits(self) -> Bool {
 fn Spread.keys_with_just(self, visits: Visits, sampled: Count) -> Estimate {
   // A lone visit outside the sample is by a key that came once.
   least = if visits == 1 and @unsampled_visits == 1 { 1 } else { 0 }
-  estimate.of_keys(sampled, least, room: @unsampled_visits / visits, cutoff: @cutoff)
+  estimate.of_keys(Tally { sampled, least, room: @unsampled_visits / visits }, @cutoff)
 }
 
 spec fn Spread.is_bin(self, visits: Visits, keys: Estimate) -> Bool {
