@@ -90,14 +90,6 @@ internal fn Summary.unsampled_visits(self) -> Counts {
   unsampled
 }
 
-fn subtract_counts(edit counts: Counts, less: Counts) {
-  claim every source: Text {
-    count_of(counts, source) == count_of(old counts, source) - count_of(less, source)
-  }
-
-  for source, visits in less { counts[source] -= visits }
-}
-
 internal spec fn Summary.sampled_count(self, conditions: [Condition]) -> Int {
   @sample.keys.entries().count(entry => segment.is_in(entry.value, conditions))
 }

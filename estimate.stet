@@ -2,6 +2,7 @@
 //
 // An estimate is what the sampled keys are known to add, plus a guess at what the others do.
 import ./sample { Cutoff, Visits, hash_space }
+import ./counts { Count }
 
 // With fewer sampled keys than this, a count can easily be off by a third.
 const min_support = 30
@@ -9,8 +10,6 @@ const min_support = 30
 // A likely range reaches this many standard errors each way, and so misses about one time in
 // twenty.
 pub const deviations = 2.0
-
-pub type Count = Int where it >= 0
 
 pub type Quality =
   | exact  // It's the same, whoever made the visits outside the sample.

@@ -2,8 +2,9 @@
 //
 // Each step weighs every source that's left. Asking for a segment's size would read the whole
 // sample for each of them, so here a source has a list of just the keys that came to it.
-import ./estimate { Count, Estimate, Tally }
-import ./sample { Counts, Cutoff, Sample, Visits, are_positive, count_of }
+import ./counts { Count, Counts, are_positive, count_of }
+import ./estimate { Estimate, Tally }
+import ./sample { Cutoff, Sample, Visits }
 
 pub data Step {
   source: Text,

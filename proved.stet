@@ -8,16 +8,13 @@ part proofs/spreads
 part proofs/travel
 
 import sorted
+import ./counts { Counts, are_positive, count_of, total_of, total_where, total_within }
 import ./estimate { scales_up, scaling_keeps_order }
 import ./reach { Estimate, Saved, SavedSource, Summary, events_add_up, events_of, hash_of, restore }
-import ./sample {
-  Capacity, Counts, Sample, Visits, are_positive, count_in, count_of, hash_space, no_more_keys,
-  total_of, total_within,
-}
+import ./sample { Capacity, Sample, Visits, count_in, hash_space, no_more_keys }
 import ./segment {
   Condition, are_enough_for, can_meet, can_meet_both, is_enough_alone, is_in, is_room, is_usable,
-  is_within_limits, must_have_someone, room_for, total_where, usable_beyond, usable_total,
-  usable_within,
+  is_within_limits, must_have_someone, room_for, usable_beyond, usable_total, usable_within,
 }
 import ./spread { Bin, Spread }
 import ./stream {

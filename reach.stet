@@ -12,9 +12,13 @@ import bytes { Bytes }
 import crc
 import siphash
 import sorted
-import ./estimate { Count, Tally, scales_up }
+import ./counts {
+  Count, Counts, add_counts, are_positive, count_of, subtract_counts, total_of, total_within,
+  visits_in, visits_within,
+}
+import ./estimate { Tally, scales_up }
 import ./plan
-import ./sample { Counts, Cutoff, Hash, Sample, add_counts, are_positive, count_of, hash_space }
+import ./sample { Cutoff, Hash, Sample, hash_space }
 import ./segment { has_someone, meets_all, room_for }
 import ./share
 import ./spread
@@ -144,7 +148,7 @@ pub fn Summary.counts_of(self, key: [u8]) -> Map<Text, Int>? {
   claim (result is not none) == (hash_of(key, @seed) < @sample.cutoff)
   claim if result is some(counts) {
     every source: Text {
-      sample.count_of(counts, source) == sample.count_in(@sample.keys, hash_of(key, @seed), source)
+      count_of(counts, source) == sample.count_in(@sample.keys, hash_of(key, @seed), source)
     }
   }
 
@@ -156,59 +160,34 @@ pub fn Summary.counts_of(self, key: [u8]) -> Map<Text, Int>? {
 // How often keys came, counting each key's visits to all the sources together.
 pub fn Summary.spread(self) -> Spread {
   claim result.all_visits() == @visits and result.cutoff == @sample.cutoff
-  claim is_permutation(
-    result.sampled,
-    @sample.keys.entries().map(entry => sample.total_of(entry.value)),
-  )
+  claim is_permutation(result.sampled, @sample.keys.entries().map(entry => total_of(entry.value)))
 
   spread.of(@sampled_visits(), @visits, @sample.cutoff)
 }
 
 // Each sampled key's visits to all the sources together.
 fn Summary.sampled_visits(self) -> List<Count> {
-  claim identical(result, @sample.keys.entries().map(entry => sample.total_of(entry.value)))
+  claim identical(result, @sample.keys.entries().map(entry => total_of(entry.value)))
 
   @sample.keys.iter().map((_, counts) => visits_in(counts))
 }
 
-fn visits_in(counts: Counts) -> Count {
-  claim result == sample.total_of(counts)
-
-  var total = 0
-  for _, visits in counts { total += visits }
-  total
-}
-
 // How often keys came to these sources, leaving out their visits to any other.
 pub fn Summary.spread_within(self, sources: [Text]) -> Spread {
-  claim result.all_visits() == sample.total_within(@visits_by_source, sources)
+  claim result.all_visits() == total_within(@visits_by_source, sources)
   claim result.cutoff == @sample.cutoff
   claim is_permutation(
     result.sampled,
-    @sample.keys.entries()
-      .map(entry => sample.total_within(entry.value, sources))
-      .filter(n => n > 0),
+    @sample.keys.entries().map(entry => total_within(entry.value, sources)).filter(n => n > 0),
   )
 
   chosen = Set.of(sources)
   sampled = @sample.keys.iter().map((_, counts) => visits_within(counts, chosen))
-  prove identical(
+  proof same_without_zeros(
     sampled,
-    @sample.keys.entries().map(entry => sample.total_within(entry.value, sources)),
+    @sample.keys.entries().map(entry => total_within(entry.value, sources)),
   )
   spread.of(sampled.filter(n => n > 0), visits_within(@visits_by_source, chosen), @sample.cutoff)
-}
-
-fn visits_within(counts: Counts, sources: Set<Text>) -> Count {
-  claim result
-    == counts.entry_list().sum(entry => if sources.has(entry.key) { entry.value } else { 0 })
-
-  var total = 0
-  for source, visits in counts {
-    if sources.has(source) { total += visits }
-  }
-
-  total
 }
 
 // The number of keys that came to this source and to no other.
@@ -220,11 +199,7 @@ pub fn Summary.exclusive_audience(self, source: Str) -> Estimate {
   claim scales_up(
     result,
     entries.count(entry => entry.value.has(source) and entry.value.size == 1),
-    if room > 0 and room == @visits - entries.sum(entry => sample.total_of(entry.value)) {
-      1
-    } else {
-      0
-    },
+    if room > 0 and room == @visits - entries.sum(entry => total_of(entry.value)) { 1 } else { 0 },
     room,
     @sample.cutoff,
   )
@@ -257,6 +232,8 @@ internal fn hash_of(key: [u8], seed: u64) -> Hash {
   siphash.siphash(secret, key) >> 1
 }
 
+// The claims are written in terms of this definition, which is never compiled.
+
 // The summary holds just what reading this stream gives: its sample, and its exact totals.
 internal spec fn Summary.summarizes(self, events: [stream.Event]) -> Bool {
   is_sample_of(@sample, events)
@@ -264,4 +241,11 @@ internal spec fn Summary.summarizes(self, events: [stream.Event]) -> Bool {
     and every source: Text {
       count_of(@visits_by_source, source) == visits_to_source(events, source)
     }
+}
+
+// Without this lemma, `spread_within` is only proved by the longest search.
+proof fn same_without_zeros(sampled: [Count], totals: [Int]) {
+  require identical(sampled, totals)
+
+  claim identical(sampled.filter(n => n > 0), totals.filter(n => n > 0))
 }

@@ -3,6 +3,7 @@
 // The cutoff is always the smallest hash that didn't fit, and so depends only on which keys were
 // seen, and not on their order. Dropping several keys at a time would lose that.
 import sorted { SortedMap }
+import ./counts { Counts, add_counts, are_positive, count_of }
 
 // The number of possible hashes. They have 63 bits, so that a cutoff can lie above them all.
 pub const hash_space: u64 = 1 << 63
@@ -11,9 +12,6 @@ pub type Hash = u64 where it < hash_space
 pub type Cutoff = u64 where 1 <= it <= hash_space
 pub type Capacity = Int where it >= 1
 pub type Visits = Int where it >= 1
-
-// The visits from each source. A source that has none is left out.
-pub type Counts = Map<Text, Int>
 
 // The counts for each hash.
 pub type Keys = SortedMap<u64, Counts>
@@ -149,15 +147,6 @@ fn add_keys_below(edit keys: Keys, more: Keys, cutoff: Cutoff) {
   }
 }
 
-pub fn add_counts(edit counts: Counts, more: Counts) {
-  claim if are_positive(old counts) and are_positive(more) { are_positive(counts) }
-  claim every source: Text {
-    count_of(counts, source) == count_of(old counts, source) + count_of(more, source)
-  }
-
-  for source, visits in more { counts.get_or_insert(source, 0) += visits }
-}
-
 // Discards the largest hashes until the rest fit, and lowers the cutoff to shut them out.
 fn trim(edit keys: Keys, edit cutoff: Cutoff, capacity: Capacity) {
   proved require keys.is_valid(),
@@ -234,24 +223,10 @@ pub spec fn Sample.is_after_merge(self, a: Sample, b: Sample) -> Bool {
     }
 }
 
-pub spec fn count_of(counts: Counts, source: Text) -> Int { counts.get(source) else 0 }
-
-pub spec fn are_positive(counts: Counts) -> Bool {
-  every source: Text {
-    if counts.has(source) { count_of(counts, source) >= 1 }
-  }
-}
-
 spec fn has_no_zeros(keys: Keys) -> Bool {
   every hash: u64 {
     if keys.get(hash) is some(counts) { are_positive(counts) }
   }
-}
-
-pub spec fn total_of(counts: Counts) -> Int { counts.entry_list().sum(entry => entry.value) }
-
-pub spec fn total_within(counts: Counts, sources: [Text]) -> Int {
-  counts.entry_list().sum(entry => if sources.has(entry.key) { entry.value } else { 0 })
 }
 
 pub spec fn count_in(keys: Keys, hash: u64, source: Text) -> Int {

@@ -1,6 +1,5 @@
 // A segment is the keys that meet all of a list of conditions on their visits.
-import ./estimate { Count }
-import ./sample { Counts }
+import ./counts { Count, Counts, total_where, visits_among, visits_in, visits_where }
 
 // Some sources: those named, or all the others.
 pub type Group = only(List<Text>) | all_but(List<Text>)
@@ -70,7 +69,7 @@ pub fn room_for(visits: Counts, segment: [Condition]) -> Count {
   var usable = copy visits
   usable.retain((source, _) => not shuts_out(segment, source))
 
-  var room = visits_where(usable, _ => true)
+  var room = visits_in(usable)
   for at, condition in segment {
     invariant room <= usable_total(visits, segment)
     invariant every done in segment[..at] { can_meet(room, visits, segment, done) }
@@ -137,38 +136,7 @@ fn one_visit_is_enough(segment: [Condition], source: Str) -> Bool {
   segment.all(condition => condition.fewest <= if condition.covers(source) { 1 } else { 0 })
 }
 
-fn visits_where(counts: Counts, is_counted: fn(Text) -> Bool) -> Int {
-  claim result == total_where(counts, is_counted)
-
-  var total = 0
-  for source, visits in counts {
-    if is_counted(source) { total += visits }
-  }
-
-  total
-}
-
-fn visits_among(counts: Counts, names: Set<Text>, is_counted: fn(Text) -> Bool) -> Int {
-  claim result == total_where(counts, source => names.has(source) and is_counted(source))
-
-  var total = 0
-  for name in names {
-    invariant total == total_where(
-      counts,
-      source => names.has(source) and not _rest.has(source) and is_counted(source),
-    )
-
-    if is_counted(name) and counts.get(name) is some(visits) { total += visits }
-  }
-
-  total
-}
-
 // The claims are written in terms of these definitions, which are never compiled.
-
-pub spec fn total_where(counts: Counts, is_counted: fn(Text) -> Bool) -> Int {
-  counts.entry_list().sum(entry => if is_counted(entry.key) { entry.value } else { 0 })
-}
 
 pub spec fn is_within_limits(visits: Int, condition: Condition) -> Bool {
   condition.fewest <= visits and not (condition.most is some(most) and most < visits)

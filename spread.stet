@@ -1,13 +1,14 @@
 // The spread of visit counts: how many keys came once, twice or many times.
 import ./estimate {
-  Count, Estimate, Guess, Tally, guess_rest, scale_to_rest, scaled_to_rest, scales_up,
-  scaling_keeps_order,
+  Estimate, Guess, Tally, guess_rest, scale_to_rest, scaled_to_rest, scales_up, scaling_keeps_order,
 }
 import ./sample { Cutoff, Visits }
+import ./counts { Count }
 
 // A snapshot, which doesn't change when its summary does.
 pub type Spread {
-  internal readonly sampled: List<Count>,  // The visits of each sampled key, from fewest to most.
+  // The visits of each sampled key, from fewest to most.
+  internal readonly sampled: List<Count>,
   internal readonly unsampled_visits: Count,  // The visits of all the other keys together.
   internal readonly cutoff: Cutoff,
 }
