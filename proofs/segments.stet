@@ -1,10 +1,6 @@
 // Ties a segment's size and a share to the truth about the stream that was read.
 part of proved
 
-spec fn key_visits_where(stream: [Event], key: u64, is_counted: fn(Text) -> Bool) -> Int {
-  stream.sum(event => if event.hash == key and is_counted(event.source) { event.visits } else { 0 })
-}
-
 spec fn belongs(stream: [Event], key: u64, segment: [Condition]) -> Bool {
   every condition in segment {
     is_within_limits(key_visits_where(stream, key, source => condition.covers(source)), condition)
@@ -13,14 +9,6 @@ spec fn belongs(stream: [Event], key: u64, segment: [Condition]) -> Bool {
 
 spec fn members_outside(stream: [Event], keys: [u64], cutoff: u64, segment: [Condition]) -> Int {
   keys.count(key => key >= cutoff and belongs(stream, key, segment))
-}
-
-// The counts are the visits to each source by the keys that aren't below the cutoff.
-spec fn are_unsampled(counts: Counts, stream: [Event], cutoff: u64) -> Bool {
-  every source: Text {
-    count_of(counts, source)
-      == visits_to_source(stream.filter(event => event.hash >= cutoff), source)
-  }
 }
 
 pub proof fn segment_size_is_honest(
@@ -108,36 +96,6 @@ pub proof fn share_is_honest(
   }
 }
 
-proof fn counts_add_up_where(counts: Counts, stream: [Event], is_counted: fn(Text) -> Bool) {
-  require every source: Text { count_of(counts, source) == visits_to_source(stream, source) }
-
-  claim total_where(counts, is_counted)
-    == stream.sum(event => if is_counted(event.source) { event.visits } else { 0 })
-
-  spec names = counts.entry_list().map(entry => entry.key)
-  sum_by_group(
-    stream,
-    names,
-    event => event.source,
-    event => if is_counted(event.source) { event.visits } else { 0 },
-  )
-  prove every event in stream { visits_to_source(stream, event.source) > 0 }
-  prove every event in stream { names.has(event.source) }
-  prove every entry in counts.entry_list() { entry.value == visits_to_source(stream, entry.key) }
-  prove every name in names {
-    stream.sum(event => if event.source == name and is_counted(event.source) {
-      event.visits
-    } else {
-      0
-    }) == if is_counted(name) { visits_to_source(stream, name) } else { 0 }
-  } by {
-    cases is_counted(name)
-  }
-
-  prove total_where(counts, is_counted)
-    == names.sum(name => if is_counted(name) { visits_to_source(stream, name) } else { 0 })
-}
-
 proof fn sampled_members_are_true(
   summary: Summary,
   stream: [Event],
@@ -175,90 +133,6 @@ proof fn counts_show_who_belongs(counts: Counts, stream: [Event], key: u64, segm
   } by {
     counts_add_up_where(counts, own, source => condition.covers(source))
   }
-}
-
-proof fn unsampled_visits_are_true(summary: Summary, stream: [Event], keys: [u64]) {
-  require summary.summarizes(stream), are_keys_of(keys, stream)
-
-  spec cutoff = summary.sample.cutoff
-
-  claim if summary.unsampled_visits() returns outside { are_unsampled(outside, stream, cutoff) }
-
-  prove every source: Text {
-    visits_to_source(stream, source)
-        - summary.sample.keys.entries().sum(entry => count_of(entry.value, source))
-      == visits_to_source(stream.filter(event => event.hash >= cutoff), source)
-  } by {
-    source_adds_up(summary.sample, stream, keys, source)
-    rest_adds_up(stream, keys, cutoff, name => name == source)
-    prove keys.sum(key => true_count(stream, key, source))
-      == keys.sum(key => if key < cutoff { true_count(stream, key, source) } else { 0 })
-        + keys.sum(key => if key < cutoff { 0 } else { true_count(stream, key, source) })
-  }
-}
-
-proof fn rest_adds_up(stream: [Event], keys: [u64], cutoff: u64, is_counted: fn(Text) -> Bool) {
-  require are_keys_of(keys, stream)
-
-  spec rest = stream.filter(event => event.hash >= cutoff)
-
-  claim rest.sum(event => if is_counted(event.source) { event.visits } else { 0 })
-    == keys.sum(key => if key < cutoff { 0 } else { key_visits_where(stream, key, is_counted) })
-
-  prove every event in stream { was_seen(stream, event.hash) }
-  sum_by_group(
-    stream,
-    keys,
-    event => event.hash,
-    event => if event.hash >= cutoff and is_counted(event.source) { event.visits } else { 0 },
-  )
-  prove every key in keys {
-    stream.sum(event => if event.hash == key and event.hash >= cutoff and is_counted(event.source) {
-      event.visits
-    } else {
-      0
-    }) == if key < cutoff { 0 } else { key_visits_where(stream, key, is_counted) }
-  } by {
-    cases key < cutoff
-  }
-
-  sum_of_rest(stream, cutoff, event => if is_counted(event.source) { event.visits } else { 0 })
-  prove keys.all_distinct(key => key) and every event in stream { keys.has(event.hash) }
-  prove stream.sum(event => if event.hash >= cutoff and is_counted(event.source) {
-    event.visits
-  } else {
-    0
-  })
-    == keys.sum(
-      key => stream.sum(
-        event => if event.hash == key and event.hash >= cutoff and is_counted(event.source) {
-          event.visits
-        } else {
-          0
-        }
-      )
-    )
-}
-
-proof fn sum_of_rest(stream: [Event], cutoff: u64, amount: fn(Event) -> Int) {
-  claim stream.filter(event => event.hash >= cutoff).sum(amount)
-    == stream.sum(event => if event.hash >= cutoff { amount(event) } else { 0 })
-}
-
-proof fn unsampled_by_key(
-  outside: Counts,
-  stream: [Event],
-  keys: [u64],
-  cutoff: u64,
-  is_counted: fn(Text) -> Bool,
-) {
-  require are_keys_of(keys, stream), are_unsampled(outside, stream, cutoff)
-
-  claim total_where(outside, is_counted)
-    == keys.sum(key => if key < cutoff { 0 } else { key_visits_where(stream, key, is_counted) })
-
-  counts_add_up_where(outside, stream.filter(event => event.hash >= cutoff), is_counted)
-  rest_adds_up(stream, keys, cutoff, is_counted)
 }
 
 // There's room for all the segment's keys that are outside the sample.
@@ -370,14 +244,6 @@ proof fn members_need_visits_beyond(
       condition.covers(source) and not other.covers(source)
     })
   }
-}
-
-proof fn each_needs(keys: [u64], passes: fn(u64) -> Bool, amount: fn(u64) -> Int, fewest: Int) {
-  require every key in keys {
-    amount(key) >= if passes(key) { fewest } else { 0 }
-  }
-
-  claim keys.count(passes) * fewest <= keys.sum(amount)
 }
 
 proof fn member_visits_are_usable(stream: [Event], key: u64, segment: [Condition]) {

@@ -1,12 +1,6 @@
 // Ties a spread's estimates to the truth about the stream that was read.
 part of proved
 
-// The list has each key that was seen, once. Every stream has just one such list.
-spec fn are_keys_of(keys: [u64], stream: [Event]) -> Bool {
-  keys.strictly_sorted((a, b) => a < b)
-    and every key: u64 { keys.has(key) == was_seen(stream, key) }
-}
-
 spec fn visits_to(stream: [Event], sources: [Text]) -> [Event] {
   stream.filter(event => sources.has(event.source))
 }
@@ -50,7 +44,7 @@ pub proof fn spread_is_true(summary: Summary, stream: [Event], keys: [u64]) {
   sample_has_first_keys(summary.sample, stream, keys)
   prove every entry in entries { total_of(entry.value) == visits_by_key(stream, entry.key) } by {
     entry_is_exact(summary.sample, stream, entry.key, entry.value)
-    counts_add_up(entry.value, stream.filter(event => event.hash == entry.key))
+    counts_add_up_where(entry.value, stream.filter(event => event.hash == entry.key), _ => true)
   }
 
   prove identical(entries.map(entry => total_of(entry.value)), sampled)
@@ -79,12 +73,16 @@ pub proof fn spread_within_is_true(
   spec entries = summary.sample.keys.entries()
   spec sampled = sampled_visits(chosen, keys, summary.sample.cutoff)
   sample_has_first_keys(summary.sample, stream, keys)
-  counts_add_up_within(summary.visits_by_source, stream, sources)
+  counts_add_up_where(summary.visits_by_source, stream, source => sources.has(source))
   prove every entry in entries {
     total_within(entry.value, sources) == visits_by_key(chosen, entry.key)
   } by {
     entry_is_exact(summary.sample, stream, entry.key, entry.value)
-    counts_add_up_within(entry.value, stream.filter(event => event.hash == entry.key), sources)
+    counts_add_up_where(
+      entry.value,
+      stream.filter(event => event.hash == entry.key),
+      source => sources.has(source),
+    )
   }
 
   prove identical(entries.map(entry => total_within(entry.value, sources)), sampled)
