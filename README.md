@@ -141,10 +141,10 @@ fewest, fails with `BadLimits`.
 A segment is the keys that meet all of a list of conditions, so `[]` is every key that had a visit.
 `segment_size` returns an `Estimate`. Outside the sample, it allows no more keys than any of these:
 
-- The visits there.
-- A group's visits, divided by its fewest.
-- Where one condition's fewest is above another's most, the visits to sources that are in the first
-  group and not the second, divided by the difference.
+- The total limit is the visits there.
+- A group limit is a group's visits, divided by its fewest.
+- A pair limit applies where one condition's fewest is above another's most. It's the visits to
+  sources that are in the first group and not the second, divided by the difference.
 
 Visits that a most of 0 shuts out don't count. If that leaves room for nobody, the size is exact. It
 doesn't find limits that take more conditions together, so such a segment's size can be higher than

@@ -6,12 +6,12 @@ pub fn Summary.segment_size(self, conditions: [Condition]) -> Estimate {
   claim scales_up(
     result,
     @sampled_count(conditions),
-    if segment.must_have_someone(@unsampled_visits(), conditions) { 1 } else { 0 },
-    room_for(@unsampled_visits(), conditions),
+    if segment.must_have_someone(@unsampled_by_source(), conditions) { 1 } else { 0 },
+    room_for(@unsampled_by_source(), conditions),
     @sample.cutoff,
   )
 
-  unsampled = @unsampled_visits()
+  unsampled = @unsampled_by_source()
   keys = Tally {
     sampled: @sampled_in(conditions),
     least: if has_someone(unsampled, conditions) { 1 } else { 0 },
@@ -24,15 +24,15 @@ pub fn Summary.segment_size(self, conditions: [Condition]) -> Estimate {
 // The share of the keys in one segment that are also in another. Returns none if no key in the base
 // is sampled, which doesn't mean 0%.
 pub fn Summary.share(self, base: [Condition], other: [Condition]) -> Share? {
-  claim @unsampled_visits() returns _ and room_for(@unsampled_visits(), base) returns _
+  claim @unsampled_by_source() returns _ and room_for(@unsampled_by_source(), base) returns _
   claim (result is none) == (@sampled_count(base) == 0)
   claim if result is some(found) {
     found.support == @sampled_count(base + other)
       and found.base_support == @sampled_count(base)
-      and (found.quality == :exact) == (room_for(@unsampled_visits(), base) == 0)
+      and (found.quality == :exact) == (room_for(@unsampled_by_source(), base) == 0)
   }
 
-  unsampled = @unsampled_visits()
+  unsampled = @unsampled_by_source()
   both = base + other
   share.of(
     Tally { sampled: @sampled_in(both), room: room_for(unsampled, both) },
@@ -46,7 +46,7 @@ pub fn Summary.share(self, base: [Condition], other: [Condition]) -> Share? {
 pub fn Summary.plan(self, candidates: [Text], visits: Visits) -> List<Step> {
   claim every step in result { step.gain.high <= @visits_to(step.source) }
 
-  plan.of(@sample, @unsampled_visits(), candidates, visits)
+  plan.of(@sample, @unsampled_by_source(), candidates, visits)
 }
 
 fn Summary.sampled_in(self, conditions: [Condition]) -> Count {
@@ -66,7 +66,7 @@ fn Summary.sampled_in(self, conditions: [Condition]) -> Count {
 }
 
 // The visits to each source by all the keys outside the sample together.
-internal fn Summary.unsampled_visits(self) -> Counts {
+internal fn Summary.unsampled_by_source(self) -> Counts {
   spec entries = @sample.keys.entries()
 
   claim every source: Text {

@@ -26,7 +26,9 @@ type Chosen {
 
 // Takes a sample, and the visits to each source that are outside it.
 pub fn of(sample: Sample, unsampled: Counts, names: [Text], enough: Visits) -> List<Step> {
-  claim every step in result { step.gain.high <= all_visits(sample, unsampled, step.source) }
+  claim every step in result {
+    step.gain.high <= all_visits_to(sample, unsampled, step.source)
+  }
 
   var left = candidates(sample, unsampled, names), steps = List<Step>()
   var chosen = Chosen { enough, cutoff: sample.cutoff, sampled: List.filled(sample.keys.size, 0) }
@@ -35,7 +37,9 @@ pub fn of(sample: Sample, unsampled: Counts, names: [Text], enough: Visits) -> L
   // They're sorted by name, and a tie goes to the first.
   while left.find_max_by(candidate => chosen.value_of_gain(candidate)) is some(at) {
     decreases left.size
-    invariant every each in left { each.most_keys() <= all_visits(sample, unsampled, each.name) }
+    invariant every each in left {
+      each.most_keys() <= all_visits_to(sample, unsampled, each.name)
+    }
 
     best = left.remove(at)
     gain = chosen.gain_of(best)
@@ -54,19 +58,22 @@ pub fn of(sample: Sample, unsampled: Counts, names: [Text], enough: Visits) -> L
 fn candidates(sample: Sample, unsampled: Counts, names: [Text]) -> List<Candidate> {
   spec entries = sample.keys.entries()
 
-  claim every each in result { each.most_keys() <= all_visits(sample, unsampled, each.name) }
+  claim every each in result {
+    each.most_keys() <= all_visits_to(sample, unsampled, each.name)
+  }
 
   var found = Map.of(names.sorted(), name => {
     (name, Candidate { name, sampled: [], unsampled_visits: unsampled.get(name) else 0 })
   })
 
-  for key, entry in sample.keys.iter() {
+  for position, entry in sample.keys.iter() {
     invariant _rest.is_valid() and not _rest.is_reversed()
-    invariant key <= entries.size and identical(_rest.entries(), entries[key..])
+    invariant position <= entries.size and identical(_rest.entries(), entries[position..])
     invariant every source, each in found {
       each.name == source
         and each.most_keys()
-          <= count_of(unsampled, source) + entries[..key].sum(done => count_of(done.value, source))
+          <= count_of(unsampled, source)
+            + entries[..position].sum(done => count_of(done.value, source))
     }
 
     prove identical(sample.keys.get(entry.key), some(entry.value))
@@ -76,11 +83,11 @@ fn candidates(sample: Sample, unsampled: Counts, names: [Text]) -> List<Candidat
         each.name == source
           and each.most_keys()
             <= count_of(unsampled, source)
-              + entries[..key].sum(done => count_of(done.value, source))
+              + entries[..position].sum(done => count_of(done.value, source))
               + if _rest.has(source) { 0 } else { count_of(entry.value, source) }
       }
 
-      if edit found.get(name) is some(candidate) { candidate.sampled.push((key, visits)) }
+      if edit found.get(name) is some(candidate) { candidate.sampled.push((position, visits)) }
     }
   }
 
@@ -108,7 +115,9 @@ fn Chosen.tally_of_gain(self, candidate: Candidate) -> Tally {
 }
 
 fn Chosen.sampled_gain(self, candidate: Candidate) -> Count {
-  candidate.sampled.count(((key, visits)) => @sampled[key] < @enough <= @sampled[key] + visits)
+  candidate.sampled.count(
+    ((position, visits)) => @sampled[position] < @enough <= @sampled[position] + visits
+  )
 }
 
 // How much of a winning gain may be luck, which is none unless a loser came close.
@@ -123,7 +132,7 @@ fn Chosen.allowance_for(self, gain: Estimate, losers: [Candidate]) -> Count {
 fn Chosen.add(edit self, candidate: Candidate) {
   @reached += @sampled_gain(candidate)
   @unsampled_visits += candidate.unsampled_visits
-  for (key, visits) in candidate.sampled { @sampled[key] += visits }
+  for (position, visits) in candidate.sampled { @sampled[position] += visits }
 }
 
 // What `at_least` gives for the spread within the chosen sources, with a range that reaches the
@@ -137,6 +146,6 @@ fn Chosen.total(self, allowance: Count) -> Estimate {
 // The most keys that can have come to it.
 spec fn Candidate.most_keys(self) -> Int { @sampled.size + @unsampled_visits }
 
-pub spec fn all_visits(sample: Sample, unsampled: Counts, source: Text) -> Int {
+pub spec fn all_visits_to(sample: Sample, unsampled: Counts, source: Text) -> Int {
   count_of(unsampled, source) + sample.keys.entries().sum(entry => count_of(entry.value, source))
 }

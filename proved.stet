@@ -13,7 +13,7 @@ import ./estimate { scales_up, scaling_keeps_order }
 import ./reach { Estimate, Saved, SavedSource, Summary, events_add_up, events_of, hash_of, restore }
 import ./sample { Capacity, Sample, Visits, count_in, hash_space, no_more_keys }
 import ./segment {
-  Condition, are_enough_for, can_meet, can_meet_both, is_enough_alone, is_in, is_room, is_usable,
+  Condition, fits_all_limits, fits_pair_limit, is_enough_alone, is_in, is_room, is_usable,
   is_within_limits, must_have_someone, room_for, usable_beyond, usable_total, usable_within,
 }
 import ./spread { Bin, Spread }

@@ -72,9 +72,9 @@ pub fn room_for(visits: Counts, segment: [Condition]) -> Count {
   var room = visits_in(usable)
   for at, condition in segment {
     invariant room <= usable_total(visits, segment)
-    invariant every done in segment[..at] { can_meet(room, visits, segment, done) }
+    invariant every done in segment[..at] { fits_limits_of(room, visits, segment, done) }
     invariant room == usable_total(visits, segment)
-      or any done in segment[..at] { not can_meet(room + 1, visits, segment, done) }
+      or any done in segment[..at] { not fits_limits_of(room + 1, visits, segment, done) }
 
     prove usable_within(usable, segment, condition) == usable_within(visits, segment, condition)
     prove every other in segment {
@@ -93,17 +93,20 @@ fn room_to_meet(usable: Counts, segment: [Condition], condition: Condition) -> I
   proved require condition.fewest > 0
   proved require every entry in usable.entry_list() { is_usable(entry.key, segment) }
 
-  claim can_meet(result, usable, segment, condition)
-  claim not can_meet(result + 1, usable, segment, condition)
+  claim fits_limits_of(result, usable, segment, condition)
+  claim not fits_limits_of(result + 1, usable, segment, condition)
 
   within = visits_where(usable, name => condition.covers(name))
   prove within == usable_within(usable, segment, condition)
   var room = within / condition.fewest
   for at, other in segment {
     invariant room <= within / condition.fewest
-    invariant every done in segment[..at] { can_meet_both(room, usable, segment, condition, done) }
+    invariant every done in segment[..at] {
+      fits_pair_limit(room, usable, segment, condition, done)
+    }
+
     invariant room == within / condition.fewest or any done in segment[..at] {
-      not can_meet_both(room + 1, usable, segment, condition, done)
+      not fits_pair_limit(room + 1, usable, segment, condition, done)
     }
 
     if other.most is some(most) and most < condition.fewest {
@@ -172,23 +175,41 @@ pub spec fn usable_beyond(
   })
 }
 
-// The visits are enough for this many keys of the segment.
-pub spec fn are_enough_for(keys: Int, visits: Counts, segment: [Condition]) -> Bool {
-  keys <= usable_total(visits, segment)
-    and every condition in segment { can_meet(keys, visits, segment, condition) }
+// The visits are enough for this many keys of the segment, by all three of README.md's limits.
+pub spec fn fits_all_limits(keys: Int, visits: Counts, segment: [Condition]) -> Bool {
+  fits_total_limit(keys, visits, segment)
+    and every condition in segment { fits_limits_of(keys, visits, segment, condition) }
 }
 
-pub spec fn can_meet(
+// The group limit and the pair limits that come from one condition's fewest.
+pub spec fn fits_limits_of(
   keys: Int,
   visits: Counts,
   segment: [Condition],
   condition: Condition,
 ) -> Bool {
-  (condition.fewest == 0 or keys <= usable_within(visits, segment, condition) / condition.fewest)
-    and every other in segment { can_meet_both(keys, visits, segment, condition, other) }
+  fits_group_limit(keys, visits, segment, condition)
+    and every other in segment { fits_pair_limit(keys, visits, segment, condition, other) }
 }
 
-pub spec fn can_meet_both(
+// The total limit: each key made a visit.
+spec fn fits_total_limit(keys: Int, visits: Counts, segment: [Condition]) -> Bool {
+  keys <= usable_total(visits, segment)
+}
+
+// The group limit: each key made the condition's fewest visits to its group.
+spec fn fits_group_limit(
+  keys: Int,
+  visits: Counts,
+  segment: [Condition],
+  condition: Condition,
+) -> Bool {
+  condition.fewest == 0 or keys <= usable_within(visits, segment, condition) / condition.fewest
+}
+
+// The pair limit: each key made up the difference between the condition's fewest and the other's
+// most, by visits outside the other's group.
+pub spec fn fits_pair_limit(
   keys: Int,
   visits: Counts,
   segment: [Condition],
@@ -203,7 +224,7 @@ pub spec fn can_meet_both(
 }
 
 pub spec fn is_room(room: Int, visits: Counts, segment: [Condition]) -> Bool {
-  are_enough_for(room, visits, segment) and not are_enough_for(room + 1, visits, segment)
+  fits_all_limits(room, visits, segment) and not fits_all_limits(room + 1, visits, segment)
 }
 
 pub spec fn must_have_someone(visits: Counts, segment: [Condition]) -> Bool {

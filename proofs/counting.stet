@@ -160,12 +160,12 @@ proof fn sample_adds_up(sample: Sample, stream: [Event], keys: [u64]) {
 }
 
 // What a summary works out as the visits outside its sample are the true ones.
-proof fn unsampled_visits_are_true(summary: Summary, stream: [Event], keys: [u64]) {
+proof fn unsampled_by_source_is_true(summary: Summary, stream: [Event], keys: [u64]) {
   require summary.summarizes(stream), are_keys_of(keys, stream)
 
   spec cutoff = summary.sample.cutoff
 
-  claim if summary.unsampled_visits() returns outside { are_unsampled(outside, stream, cutoff) }
+  claim if summary.unsampled_by_source() returns outside { are_unsampled(outside, stream, cutoff) }
 
   prove every source: Text {
     visits_to_source(stream, source)

@@ -35,8 +35,8 @@ pub proof fn narrowing_never_raises_size(
     summary.sampled_count(wide),
     summary.sample.cutoff,
   )
-  if summary.unsampled_visits() returns outside {
-    unsampled_visits_are_true(summary, stream, keys)
+  if summary.unsampled_by_source() returns outside {
+    unsampled_by_source_is_true(summary, stream, keys)
     prove every entry in outside.entry_list() { entry.value == count_of(outside, entry.key) >= 0 }
     if must_have_someone(outside, narrow) { someone_stays(outside, narrow, wide) }
     if room_for(outside, narrow) returns less and room_for(outside, wide) returns more {
@@ -78,10 +78,10 @@ proof fn someone_stays(visits: Counts, narrow: [Condition], wide: [Condition]) {
 }
 
 proof fn room_stays(visits: Counts, narrow: [Condition], wide: [Condition], room: Int) {
-  require is_narrower(narrow, wide), are_enough_for(room, visits, narrow)
+  require is_narrower(narrow, wide), fits_all_limits(room, visits, narrow)
   require every entry in visits.entry_list() { entry.value >= 0 }
 
-  claim are_enough_for(room, visits, wide)
+  claim fits_all_limits(room, visits, wide)
 
   prove usable_total(visits, narrow) <= usable_total(visits, wide)
   prove every loose in wide {
@@ -93,7 +93,7 @@ proof fn room_stays(visits: Counts, narrow: [Condition], wide: [Condition], room
   }
 
   prove every loose in wide {
-    every loose_other in wide { can_meet_both(room, visits, wide, loose, loose_other) }
+    every loose_other in wide { fits_pair_limit(room, visits, wide, loose, loose_other) }
   } by {
     room_stays_for_pair(visits, narrow, wide, room, loose, loose_other)
   }
@@ -108,7 +108,7 @@ proof fn room_stays_for_pair(
   loose: Condition,
   loose_other: Condition,
 ) {
-  require are_enough_for(room, visits, narrow)
+  require fits_all_limits(room, visits, narrow)
   require any strict in narrow { is_stricter(strict, loose) }
   require any strict in narrow { is_stricter(strict, loose_other) }
   require every entry in visits.entry_list() { entry.value >= 0 }
@@ -116,16 +116,16 @@ proof fn room_stays_for_pair(
     if is_usable(source, narrow) { is_usable(source, wide) }
   }
 
-  claim can_meet_both(room, visits, wide, loose, loose_other)
+  claim fits_pair_limit(room, visits, wide, loose, loose_other)
 
   prove every strict in narrow {
     every strict_other in narrow {
       if is_stricter(strict, loose) and is_stricter(strict_other, loose_other) {
-        can_meet_both(room, visits, wide, loose, loose_other)
+        fits_pair_limit(room, visits, wide, loose, loose_other)
       }
     }
   } by {
-    prove can_meet_both(room, visits, narrow, strict, strict_other)
+    prove fits_pair_limit(room, visits, narrow, strict, strict_other)
     prove 0
       <= usable_beyond(visits, narrow, strict, strict_other)
       <= usable_beyond(visits, wide, loose, loose_other)

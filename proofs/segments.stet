@@ -27,8 +27,8 @@ pub proof fn segment_size_is_honest(
 
   sampled_members_are_true(summary, stream, keys, segment)
   members_add_up(stream, keys, cutoff, segment)
-  if summary.unsampled_visits() returns outside {
-    unsampled_visits_are_true(summary, stream, keys)
+  if summary.unsampled_by_source() returns outside {
+    unsampled_by_source_is_true(summary, stream, keys)
     if must_have_someone(outside, segment) {
       someone_belongs(outside, stream, keys, cutoff, segment)
     }
@@ -82,8 +82,8 @@ pub proof fn share_is_honest(
 
   prove summary.sampled_count(base) == in_base.count(key => key < cutoff)
   prove summary.sampled_count(base + other) == in_both.count(key => key < cutoff)
-  if summary.unsampled_visits() returns outside {
-    unsampled_visits_are_true(summary, stream, keys)
+  if summary.unsampled_by_source() returns outside {
+    unsampled_by_source_is_true(summary, stream, keys)
     if room_for(outside, base) returns room {
       room_is_true(outside, stream, keys, cutoff, base, room)
       if room == 0 {
@@ -169,7 +169,7 @@ proof fn room_is_true(
   }
 
   prove every condition in segment {
-    every other in segment { can_meet_both(members, outside, segment, condition, other) }
+    every other in segment { fits_pair_limit(members, outside, segment, condition, other) }
   } by {
     members_need_visits_beyond(outside, stream, keys, cutoff, segment, condition, other)
   }
@@ -231,7 +231,7 @@ proof fn members_need_visits_beyond(
   require any listed in segment { identical(listed, condition) }
   require any listed in segment { identical(listed, other) }
 
-  claim can_meet_both(
+  claim fits_pair_limit(
     members_outside(stream, keys, cutoff, segment),
     outside,
     segment,

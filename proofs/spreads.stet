@@ -1,7 +1,7 @@
 // Ties a spread's estimates to the truth about the stream that was read.
 part of proved
 
-spec fn visits_to(stream: [Event], sources: [Text]) -> [Event] {
+spec fn events_within(stream: [Event], sources: [Text]) -> [Event] {
   stream.filter(event => sources.has(event.source))
 }
 
@@ -62,7 +62,7 @@ pub proof fn spread_within_is_true(
 ) {
   require summary.summarizes(stream), are_keys_of(keys, stream)
 
-  spec chosen = visits_to(stream, sources)
+  spec chosen = events_within(stream, sources)
 
   claim if summary.spread_within(sources) returns spread {
     is_spread_of(spread, chosen, keys)
