@@ -1,8 +1,8 @@
 // The rules that span many calls. This file is only here for its proofs, and users can't import it.
 part proofs/audiences
 part proofs/counting
+part proofs/merging
 part proofs/narrowing
-part proofs/refusals
 part proofs/segments
 part proofs/spreads
 part proofs/travel
@@ -21,91 +21,8 @@ import ./stream {
   Event, adding_is_exact, is_sample_of, true_count, visits_by_key, visits_to_source, was_seen,
 }
 
-pub spec fn are_same(a: Sample, b: Sample) -> Bool {
-  a.cutoff == b.cutoff
-    and (every hash: u64 { a.keys.has(hash) == b.keys.has(hash) })
-    and every hash: u64 {
-      every source: Text {
-        count_in(a.keys, hash, source) == count_in(b.keys, hash, source)
-      }
-    }
-}
-
-// This law and `adding_is_exact` can follow each other in any order.
-pub proof fn merging_is_exact(
-  a: Sample,
-  first: [Event],
-  b: Sample,
-  second: [Event],
-  merged: Sample,
-) {
-  require is_sample_of(a, first), is_sample_of(b, second), merged.is_after_merge(a, b)
-
-  claim is_sample_of(merged, first + second)
-}
-
-// A stream has only one sample of each capacity, however that was put together.
-pub proof fn sample_is_unique(a: Sample, b: Sample, stream: [Event]) {
-  require is_sample_of(a, stream), is_sample_of(b, stream), a.capacity == b.capacity
-
-  claim are_same(a, b)
-
-  // If one cutoff were lower, the other sample would hold that hash as well as a full set of keys.
-  if a.cutoff < b.cutoff { no_more_keys(a.keys, b.keys) }
-  if b.cutoff < a.cutoff { no_more_keys(b.keys, a.keys) }
-}
-
-pub fn read_stream(capacity: Capacity, stream: [Event]) -> Sample {
-  claim result.capacity == capacity and is_sample_of(result, stream)
-
-  var sample = Sample(capacity)
-  for at, event in stream {
-    invariant sample.capacity == capacity and is_sample_of(sample, stream[..at])
-
-    sample.add(event.hash, event.source, event.visits)
-  }
-
-  sample
-}
-
-// Merging gives the same sample as reading the streams together.
-pub fn merge_and_read_together(
-  capacity: Capacity,
-  first: [Event],
-  second: [Event],
-) -> (Sample, Sample) {
-  claim are_same(result.0, result.1)
-
-  var merged = read_stream(capacity, first)
-  other = read_stream(capacity, second)
-  merged.merge(other)
-
-  together = read_stream(capacity, first + second)
-  proof sample_is_unique(merged, together, first + second)
-  (merged, together)
-}
-
-pub type Change = add(Event) | merge(Sample)
-
-// A key that was seen and discarded never returns, whatever is added or merged later.
-pub fn change_later(edit sample: Sample, stream: [Event], changes: [Change]) {
-  proved require is_sample_of(sample, stream)
-
-  claim every event in stream {
-    if not (old sample).keys.has(event.hash) { not sample.keys.has(event.hash) }
-  }
-
-  for change in changes {
-    invariant sample.cutoff <= old sample.cutoff
-
-    match change {
-      :add(event) => sample.add(event.hash, event.source, event.visits)
-      :merge(other) => if sample.can_merge(other) { sample.merge(other) }
-    }
-  }
-}
-
-// The same rules for a Summary, with its totals. These three can follow each other in any order.
+// A summary always holds just what reading its stream gives. That's so when it's new, and it stays
+// so through the next two functions and `save_and_load`, which can follow each other in any order.
 pub proof fn new_summary_is_exact(seed: u64, capacity: Capacity) {
   claim Summary(seed, capacity).summarizes([])
 }
@@ -136,4 +53,73 @@ pub fn merge_summaries(edit summary: Summary, first: [Event], other: Summary, se
   spec before = summary.sample
   summary.merge(other)
   proof merging_is_exact(before, first, other.sample, second, summary.sample)
+}
+
+// The rule for merging: it gives the same sample and totals as reading the streams together. The
+// seed and the total aside, it's refused just when the other summary has discarded a key that this
+// would retain. Either summary may have been saved and loaded, since `save_and_load` keeps all
+// that's required here.
+pub fn merge_as_if_read_together(
+  edit summary: Summary,
+  first: [Event],
+  other: Summary,
+  second: [Event],
+  together: Summary,
+) {
+  proved require summary.summarizes(first),
+    other.summarizes(second),
+    together.summarizes(first + second)
+  proved require summary.seed == other.seed, together.capacity() == summary.capacity()
+
+  claim fails == lacks_a_key(other.sample, second, together.sample)
+  claim if other.capacity() >= together.capacity() { succeeds }
+  claim summary.capacity() == together.capacity()
+  claim if succeeds {
+    are_same(summary.sample, together.sample) and summary.visits == together.visits
+  }
+
+  claim if succeeds {
+    every source: Text { summary.visits_to(source) == together.visits_to(source) }
+  }
+
+  proof enough_is_all_that_is_needed(summary.sample, first, other.sample, second, together.sample)
+  merge_summaries(edit summary, first, other, second)
+  proof sample_is_unique(summary.sample, together.sample, first + second)
+}
+
+pub spec fn are_same(a: Sample, b: Sample) -> Bool {
+  a.cutoff == b.cutoff
+    and (every hash: u64 { a.keys.has(hash) == b.keys.has(hash) })
+    and every hash: u64 {
+      every source: Text {
+        count_in(a.keys, hash, source) == count_in(b.keys, hash, source)
+      }
+    }
+}
+
+// The sample has discarded one of its stream's keys, which the whole retains.
+spec fn lacks_a_key(sample: Sample, stream: [Event], whole: Sample) -> Bool {
+  any hash: u64 {
+    was_seen(stream, hash) and not sample.keys.has(hash) and whole.keys.has(hash)
+  }
+}
+
+pub type Change = add(Event) | merge(Sample)
+
+// A key that was seen and discarded never returns, whatever is added or merged later.
+pub fn change_later(edit sample: Sample, stream: [Event], changes: [Change]) {
+  proved require is_sample_of(sample, stream)
+
+  claim every event in stream {
+    if not (old sample).keys.has(event.hash) { not sample.keys.has(event.hash) }
+  }
+
+  for change in changes {
+    invariant sample.cutoff <= old sample.cutoff
+
+    match change {
+      :add(event) => sample.add(event.hash, event.source, event.visits)
+      :merge(other) => if sample.can_merge(other) { sample.merge(other) }
+    }
+  }
 }

@@ -18,28 +18,6 @@ pub fn save_and_load(summary: Summary, stream: [Event]) -> Summary {
   loaded
 }
 
-// Merging a summary that has traveled gives the same as reading the streams together.
-pub fn merge_after_travel(
-  edit summary: Summary,
-  first: [Event],
-  other: Summary,
-  second: [Event],
-  together: Summary,
-) {
-  proved require summary.summarizes(first),
-    other.summarizes(second),
-    together.summarizes(first + second)
-  proved require summary.seed == other.seed,
-    together.capacity() == summary.capacity() <= other.capacity()
-
-  claim succeeds and are_same(summary.sample, together.sample) and summary.visits == together.visits
-  claim every source: Text { summary.visits_to(source) == together.visits_to(source) }
-
-  loaded = save_and_load(other, second)
-  merge_summaries(edit summary, first, loaded, second)
-  proof sample_is_unique(summary.sample, together.sample, first + second)
-}
-
 // The stream that loading replays has the same summary as the one that was read.
 proof fn saved_form_is_faithful(saved: Saved, summary: Summary, stream: [Event]) {
   require summary.summarizes(stream), saved.is_form_of(summary)

@@ -1,36 +1,31 @@
-// A smaller summary is only refused when no merge could keep the rules.
+// The lemmas behind the rule for merging, which is `merge_as_if_read_together` in proved.stet.
 part of proved
 
-// The seed and the total aside, a merge is refused just when the other summary has discarded a key
-// that reading the streams together retains. `merge_summaries` says what any other merge gives.
-pub fn merge_any_capacity(
-  edit summary: Summary,
+// A merged sample has exact counts for both streams.
+pub proof fn merging_is_exact(
+  a: Sample,
   first: [Event],
-  other: Summary,
+  b: Sample,
   second: [Event],
-  together: Summary,
+  merged: Sample,
 ) {
-  proved require summary.summarizes(first),
-    other.summarizes(second),
-    together.summarizes(first + second)
-  proved require summary.seed == other.seed, together.capacity() == summary.capacity()
+  require is_sample_of(a, first), is_sample_of(b, second), merged.is_after_merge(a, b)
 
-  claim fails == lacks_a_key(other.sample, second, together.sample)
-  claim summary.capacity() == together.capacity()
-  claim if succeeds { are_same(summary.sample, together.sample) }
-
-  proof enough_is_all_that_is_needed(summary.sample, first, other.sample, second, together.sample)
-  merge_summaries(edit summary, first, other, second)
-  proof sample_is_unique(summary.sample, together.sample, first + second)
+  claim is_sample_of(merged, first + second)
 }
 
-// The sample has discarded one of its stream's keys, which the whole retains.
-spec fn lacks_a_key(sample: Sample, stream: [Event], whole: Sample) -> Bool {
-  any hash: u64 {
-    was_seen(stream, hash) and not sample.keys.has(hash) and whole.keys.has(hash)
-  }
+// A stream has only one sample of each capacity, however that was put together.
+pub proof fn sample_is_unique(a: Sample, b: Sample, stream: [Event]) {
+  require is_sample_of(a, stream), is_sample_of(b, stream), a.capacity == b.capacity
+
+  claim are_same(a, b)
+
+  // If one cutoff were lower, the other sample would hold that hash as well as a full set of keys.
+  if a.cutoff < b.cutoff { no_more_keys(a.keys, b.keys) }
+  if b.cutoff < a.cutoff { no_more_keys(b.keys, a.keys) }
 }
 
+// A smaller summary is only refused when no merge could keep the rules.
 proof fn enough_is_all_that_is_needed(
   a: Sample,
   first: [Event],
