@@ -71,6 +71,12 @@ pub fn Tally.at_least(visits: Visits, sampled: Count, unsampled_visits: Count) -
 // whole numbers, so that a guess can be taken from a large total without rounding it.
 pub data Guess { value: i128, low: i128, high: i128 }
 
+// What's left of a total without the guessed amount. The more that is, the less is left, so the two
+// ends of the range change places.
+pub fn Guess.taken_from(self, total: Count) -> Guess {
+  Guess { value: i128(total) - @value, low: i128(total) - @high, high: i128(total) - @low }
+}
+
 // Estimates how many keys pass a test.
 pub fn of_keys(keys: Tally, cutoff: Cutoff) -> Estimate {
   claim scales_up(result, keys.sampled, keys.least, keys.room, cutoff)
@@ -123,8 +129,9 @@ fn flagged(value: Int, low: Int, high: Int, support: Int) -> Estimate {
   Estimate { value, low, high, support, quality }
 }
 
-// Takes the sum of an amount over the sampled keys, the sum of its squares, the most that it can be
-// for one key, and the most that it can be for all the keys outside the sample together.
+// Guesses what the keys outside the sample add to a sum. Takes the sum of an amount over the
+// sampled keys, the sum of its squares, the most that it can be for one key, and the most that it
+// can be for all the keys outside the sample together.
 pub fn guess_rest(
   sum: Count,
   squares: F64,
@@ -132,21 +139,43 @@ pub fn guess_rest(
   room: Count,
   cutoff: Cutoff,
 ) -> Guess {
-  odds = F64(hash_space - cutoff) / F64(cutoff)  // The keys outside the sample, for each one in it.
-  middle = F64(sum) * odds
-  margin = deviations * (squares * odds * (1.0 + odds)).sqrt()
+  scaled = Scaled(sum, squares, cutoff)
+  Guess {
+    value: scale_to_rest(sum, cutoff),
+    low: min(scaled.usual_low(), scaled.low_from(room)),
+    high: max(scaled.score_bound(most_per_key), scaled.high_with_a_missed_key(most_per_key)),
+  }
+}
 
-  // The sample may have missed the keys that matter, and would then understate its own error too.
-  // So the top is a score bound, which allows for them even if none was sampled.
-  missed = deviations * deviations * odds * F64(most_per_key) / 2.0
-  score_bound = middle + missed + (missed * missed + margin * margin).sqrt()
+// A sum over the sampled keys, scaled to the keys outside the sample.
+type Scaled {
+  odds: F64,  // The keys outside the sample, for each one in it.
+  middle: F64,
+  margin: F64,  // How far the usual range reaches each way from the middle.
+}
 
-  // When most keys are sampled, that allows for just a part of one. But a key is missed whole.
-  high = max(round_up(score_bound), round_up(middle + margin) + most_per_key)
+fn Scaled.new(sum: Count, squares: F64, cutoff: Cutoff) -> Scaled {
+  odds = F64(hash_space - cutoff) / F64(cutoff)
+  standard_error = (squares * odds * (1.0 + odds)).sqrt()
+  Scaled { odds, middle: F64(sum) * odds, margin: deviations * standard_error }
+}
 
-  // A sample that scales up beyond the room is known to be too high, so its margin starts there.
-  low = min(round_down(middle - margin), i128(room) - round_up(margin))
-  Guess { value: scale_to_rest(sum, cutoff), low, high }
+fn Scaled.usual_low(self) -> i128 { round_down(@middle - @margin) }
+
+// A sample that scales up beyond the room is known to be too high, so its margin starts there.
+fn Scaled.low_from(self, room: Count) -> i128 { i128(room) - round_up(@margin) }
+
+// The sample may have missed the keys that matter, and would then understate its own error too. A
+// score bound allows for them, even if none was sampled.
+fn Scaled.score_bound(self, most_per_key: Count) -> i128 {
+  missed = deviations * deviations * @odds * F64(most_per_key) / 2.0
+  round_up(@middle + missed + (missed * missed + @margin * @margin).sqrt())
+}
+
+// When most keys are sampled, the score bound allows for just a part of one. But a key is missed
+// whole.
+fn Scaled.high_with_a_missed_key(self, most_per_key: Count) -> i128 {
+  round_up(@middle + @margin) + most_per_key
 }
 
 // These stop at the ends of an Int, since no sum of visits goes beyond them.
@@ -159,6 +188,8 @@ pub fn scale_to_rest(sum: Count, cutoff: Cutoff) -> i128 {
 
   (i128(sum) * i128(hash_space - cutoff) + i128(cutoff / 2)) / i128(cutoff)
 }
+
+// The claims are written in terms of these definitions, which are never compiled.
 
 // The estimate is of a number of keys, of which these are in the sample and `least` to `room`
 // aren't.

@@ -143,6 +143,8 @@ fn Chosen.total(self, allowance: Count) -> Estimate {
   total.widened_to(max(total.value - allowance, keys.sampled + keys.least))
 }
 
+// The claims are written in terms of these definitions, which are never compiled.
+
 // The most keys that can have come to it.
 spec fn Candidate.most_keys(self) -> Int { @sampled.size + @unsampled_visits }
 

@@ -91,26 +91,30 @@ pub fn Spread.removed_by_cap(self, cap: Visits) -> Estimate {
   kept = @sampled.sum(visits => min(visits, cap))
   removed = @sampled.sum() - kept
 
-  // One busy key, such as a crawler, can make up most of what's removed, and the sample has either
-  // missed it or counts it many times over. But no key adds more than the cap to what's kept. So
-  // the range comes from estimating that, and taking it from the exact number of visits.
-  var squares = 0.0
-  for visits in @sampled { squares += F64(min(visits, cap)).powi(2) }
-  rest_kept = guess_rest(kept, squares, most_per_key: cap, room: @unsampled_visits, cutoff: @cutoff)
-  rest_removed = Guess {
-    // With no sign of such a key, scaling what's removed is more precise, above all for a high cap.
-    value: if @accounts_for_visits() {
-      scale_to_rest(removed, @cutoff)
-    } else {
-      i128(@unsampled_visits) - rest_kept.value
-    },
-    low: i128(@unsampled_visits) - rest_kept.high,
-    high: i128(@unsampled_visits) - rest_kept.low,
-  }
-
   // Outside the sample, the most is removed if one key made all the visits.
   known = Tally { sampled: removed, room: max(@unsampled_visits - cap, 0) }
-  estimate.combine(known, rest_removed, support: @sampled.count(visits => visits > cap))
+  guess = @guess_removed(cap, kept, removed)
+  estimate.combine(known, guess, support: @sampled.count(visits => visits > cap))
+}
+
+// What a cap removes outside the sample, from the visits that it keeps and removes inside.
+//
+// One busy key, such as a crawler, can make up most of what's removed, and the sample has either
+// missed it or counts it many times over. But no key adds more than the cap to what's kept. So the
+// range comes from guessing that, and taking it from the exact number of visits.
+fn Spread.guess_removed(self, cap: Visits, kept: Count, removed: Count) -> Guess {
+  not_kept = @guess_kept(cap, kept).taken_from(@unsampled_visits)
+  if not @accounts_for_visits() { return not_kept }
+
+  // With no sign of such a key, scaling what's removed is more precise, above all for a high cap.
+  Guess { ..not_kept, value: scale_to_rest(removed, @cutoff) }
+}
+
+// What a cap keeps outside the sample, from the visits that it keeps inside.
+fn Spread.guess_kept(self, cap: Visits, kept: Count) -> Guess {
+  var squares = 0.0
+  for visits in @sampled { squares += F64(min(visits, cap)).powi(2) }
+  guess_rest(kept, squares, most_per_key: cap, room: @unsampled_visits, cutoff: @cutoff)
 }
 
 // Whether the sample's visits scale up to the exact total, to within three standard errors of a
