@@ -1,8 +1,8 @@
 // Scales what's in the sample up to all the keys, and says how far to trust the answer.
 //
 // An estimate is what the sampled keys are known to add, plus a guess at what the others do.
-import ./sample { Cutoff, Visits, hash_space }
 import ./counts { Count }
+import ./sample { Cutoff, Visits, hash_space }
 
 // With fewer sampled keys than this, a count can easily be off by a third.
 const min_support = 30

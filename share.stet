@@ -1,7 +1,7 @@
 // Estimates what share of one set of keys, the base, is also in another.
+import ./counts { Count }
 import ./estimate { Quality, Tally, deviations, quality_of }
 import ./sample { Cutoff, hash_space }
-import ./counts { Count }
 
 // Its value and range are fractions, from 0 to 1.
 pub type Share {
