@@ -1,27 +1,43 @@
 # reach
 
-A Stet package that estimates how many distinct keys, such as readers, were seen once, twice or many
-times. It keeps exact counts, per source, for the keys whose hashes fall below a cutoff, and lowers
-the cutoff whenever it's full. The same keys are chosen everywhere, so summaries made at different
-sites merge correctly.
+A publisher uses this Stet package to count repeat readers across several sites. It answers
+questions such as "How many readers came at least three times?", "How many came only to sport?" and
+"How many visits would a cap on each reader have removed?"
 
-Add it with `stet add DIR scope/reach`, where DIR is this folder.
+Each site records its visits in a `Summary`, whose memory doesn't grow with its traffic. The
+publisher merges the summaries, and a reader who came to two sites counts once. A summary keeps
+exact counts for a sample of the readers, so its answers are exact while they all fit. After that
+they're estimates, each with a range, and with a flag if too little is behind it.
+
+## Counting repeat readers
+
+Make a program and add the package to it, where DIR is this folder:
+
+```sh
+stet new report tool empty
+cd report
+stet add DIR scope/reach
+```
+
+Put this in src/main.stet, and run it with `stet run src/main.stet`:
 
 ```stet
 import scope/reach { Summary }
 
 fn main() {
-  // Every site uses the same seed.
+  // Each site records its own visits. They all use the same seed, so that they sample the same
+  // readers.
   var news = Summary(seed: 2027), sport = Summary(seed: 2027)
   for n in 0..100_000 { news.add("reader-{n}", "news", visits: 1 + n % 2) }
   for n in 60_000..150_000 { sport.add("reader-{n}", "sport") }
 
-  // A summary can travel as bytes.
-  news.merge(Summary.from_bytes(sport.to_bytes()))
+  // They send their summaries as bytes, and the publisher merges them.
+  var network = Summary.from_bytes(news.to_bytes())
+  network.merge(Summary.from_bytes(sport.to_bytes()))
 
-  spread = news.spread()
+  spread = network.spread()
   Console.print("Three times or more: {spread.at_least(3)}")
-  Console.print("Only on sport: {news.exclusive_audience("sport")}")
+  Console.print("Only on sport: {network.exclusive_audience("sport")}")
   Console.print("Removed by a cap of 1: {spread.removed_by_cap(1)}")
 }
 ```
@@ -34,7 +50,89 @@ Only on sport: about 48,936 (47,672 to 50,217)
 Removed by a cap of 1: about 91,023 (87,738 to 92,180)
 ```
 
-demo/main.stet is a longer example, which `stet build demo/main.stet -o tmp/demo` builds.
+demo/main.stet is a longer example, which `stet run demo/main.stet` runs from this folder.
+
+Before you use it on real traffic, know these three things:
+
+- Anyone who knows the seed can make up readers that skew the estimates, or test whether a sampled
+  reader came. A saved summary holds the seed, so keep both from the public.
+- Merge each summary once, and only from a site that you trust. A repeat counts its visits twice,
+  and a forgery can replace the whole sample. Neither is noticed or flagged.
+- A site whose summary is smaller than the publisher's can be refused, as "Combining capacities"
+  explains. Giving them all the same capacity avoids that.
+
+The rest of this page calls a reader's id a *key*, and a site a *source*, since either can be any
+name. The *reach* is the number of distinct keys, and a summary's *capacity* is the most keys that
+its sample holds.
+
+## Reading an estimate
+
+An `Estimate` has a `value`, a range from `low` to `high` that holds the truth about 19 times in 20,
+and its `support`, the number of sampled keys behind it. A plan's ranges can miss more often, as
+"Plans" explains. An estimate's `quality` is one of these:
+
+- It's `:exact` if it's the same, whoever made the visits outside the sample. That's always so until
+  the summary discards a key.
+- Otherwise it's `:thin` if its support is under 30, or its range is wider than its value.
+  `is_thin()` tests for this, and the printed estimate says so.
+- Any other estimate is `:supported`.
+
+Go by a thin estimate's range, since its value can be far off. Each estimate is made alone, so a
+histogram's bins needn't add up to the reach.
+
+A barely supported estimate tends to be high, since luck in the sample may be what gave it enough
+support. So a report that hides the thin estimates overstates its small audiences.
+
+## Comparing sources
+
+Don't subtract one estimate from another, which loses the range and the flag. Ask for what you want
+instead. A *segment* is the readers who meet some conditions, and a *share* is the part of one
+segment that's also in another. A *plan* puts sources in order, each time taking the one that adds
+the most readers. This program asks for all three, about the same visits as the first:
+
+```stet
+import scope/reach { Condition, Summary }
+
+fn main() {
+  var network = Summary(seed: 2027)
+  for n in 0..100_000 { network.add("reader-{n}", "news", visits: 1 + n % 2) }
+  for n in 60_000..150_000 { network.add("reader-{n}", "sport") }
+
+  on_news = Condition(:only(["news"]), fewest: 1)
+  on_sport = Condition(:only(["sport"]), fewest: 1)
+  Console.print("On both: {network.segment_size([on_news, on_sport])}")
+  if network.share([on_news], [on_sport]) is some(share) {
+    Console.print("News readers who are on sport: {share}")
+  }
+
+  for step in network.plan(["sport", "news"], 1) {
+    Console.print("Add {step.source}: {step.gain}, for a total of {step.total}")
+  }
+}
+```
+
+It prints:
+
+```
+On both: about 40,091 (38,946 to 41,251)
+News readers who are on sport: about 39.7% (38.7% to 40.6%)
+Add news: about 101,096 (99,280 to 102,929), for a total of about 101,096 (99,280 to 102,929)
+Add sport: about 48,936 (47,672 to 50,217), for a total of about 150,033 (147,820 to 152,262)
+```
+
+Among many sources of like size, a plan's early totals tend to be too high, and their ranges can
+miss the truth. Read "Plans" before you quote one.
+
+## How far it's checked
+
+It's proved that a sampled reader's counts are exact, that a discarded reader never returns, and
+that merging gives the same sample as reading all the visits together. It's also proved that the
+estimated number who came at least n times never rises with n, and that an estimate is flagged if
+fewer than 30 sampled readers are behind it, unless it's exact.
+
+That the estimates are close to the truth, and that their ranges hold it, is only tested. So is most
+of a plan. The last two sections give the full lists. To check it all, run `stet prove --thorough`
+and then `stet test --thorough --scripts`.
 
 ## Calls
 
@@ -42,13 +140,13 @@ demo/main.stet is a longer example, which `stet build demo/main.stet -o tmp/demo
 |-|-|
 | `Summary(seed, capacity = 16_384)` | Makes an empty summary that keeps up to `capacity` keys. |
 | `add(key, source, visits = 1)` | Records visits. A key is text or bytes, and a source is any name. |
-| `merge(other)` | Adds another summary. It fails if that has a different seed, or is smaller and has discarded a key that's needed. See below. |
+| `merge(other)` | Adds another summary. It fails if that has a different seed, or is smaller and has discarded a key that's needed. |
 | `spread()`, `spread_within(sources)` | Returns a `Spread` of the visits to all the sources, or to some. |
 | `exclusive_audience(source)` | Estimates the keys that came to this source and no other. |
-| `segment_size(conditions)`, `share(base, other)`, `plan(candidates, n)` | Compare sources. See below. |
+| `segment_size(conditions)`, `share(base, other)`, `plan(candidates, n)` | Compare sources, as "Segments", "Shares" and "Plans" explain. |
 | `counts_of(key)` | Returns a key's exact visits per source, or none if it's outside the sample. |
-| `visits`, `visits_to(source)`, `sources()` | Exact totals and names, over all keys. |
-| `seed`, `capacity()`, `retained()` | Its settings, and the number of keys that it holds. |
+| `visits`, `visits_to(source)`, `sources()` | Give the exact totals and names, over all keys. |
+| `seed`, `capacity()`, `retained()` | Give its settings, and the number of keys that it holds. |
 | `to_bytes()`, `Summary.from_bytes(bytes)` | Saves and loads it. Loading fails on damaged or contradictory bytes. |
 
 | On a `Spread` | What it estimates |
@@ -62,7 +160,15 @@ demo/main.stet is a longer example, which `stet build demo/main.stet -o tmp/demo
 `Capacity.of(x)` or `Visits.of(x)`. `add` and `merge` fail if the total of visits wouldn't fit in an
 Int, and change nothing when they fail.
 
-## Combining capacities
+## The fine points
+
+### The sample
+
+A summary hashes each key with its seed. It keeps exact counts, per source, for the keys whose
+hashes fall below a cutoff, and lowers the cutoff whenever it's full. The same keys are chosen
+everywhere, so summaries made at different sites merge correctly.
+
+### Combining capacities
 
 Merge into the largest summary, since its sample gives the narrowest ranges. The receiver keeps its
 own capacity, and ends up just as if it had read both streams.
@@ -81,23 +187,7 @@ summary, at the cost of wider ranges.
 If every site is smaller and has overflowed, an empty summary refuses the whole network, in any
 order. Giving the sites the same capacity as the receiver avoids this.
 
-## Reading an estimate
-
-An `Estimate` has a `value`, a range from `low` to `high` that holds the truth about 19 times in 20,
-and its `support`, the number of sampled keys behind it. A plan's ranges can miss more often, as
-"Comparing sources" explains. An estimate's `quality` is one of these:
-
-- `:exact`: it's the same, whoever made the visits outside the sample. That's always so until the
-  summary discards a key.
-- `:thin`: its support is under 30, or its range is wider than its value. `is_thin()` tests for
-  this, and the printed estimate says so.
-- `:supported`: any other.
-
-Go by a thin estimate's range, since its value can be far off. Each estimate is made alone, so a
-histogram's bins needn't add up to the reach.
-
-A barely supported estimate tends to be high, since luck in the sample may be what gave it enough
-support. So a report that hides the thin estimates overstates its small audiences.
+### Ranges
 
 A count's typical error is 1/√support, so 0.8% for the reach at the default capacity. A cap's range
 allows for very busy keys, such as crawlers, that the sample may have missed. It's wide, and so
@@ -108,35 +198,12 @@ there were. The range's usual margin is then measured from the most that's allow
 (791 to 992)". Only an exact estimate has a range of no width. Any other that would have none is
 widened by one, upward if the visits allow, and else downward.
 
-## Comparing sources
+### Segments
 
-Don't subtract one estimate from another, which loses the range and the flag. Ask for what you want
-instead. With `Condition` imported too, the first example can go on:
-
-```stet
-  on_news = Condition(:only(["news"]), fewest: 1)
-  on_sport = Condition(:only(["sport"]), fewest: 1)
-  Console.print("On both: {news.segment_size([on_news, on_sport])}")
-  if news.share([on_news], [on_sport]) is some(share) {
-    Console.print("News readers who are on sport: {share}")
-  }
-
-  for step in news.plan(["sport", "news"], 1) {
-    Console.print("Add {step.source}: {step.gain}, for a total of {step.total}")
-  }
-```
-
-```
-On both: about 40,091 (38,946 to 41,251)
-News readers who are on sport: about 39.7% (38.7% to 40.6%)
-Add news: about 101,096 (99,280 to 102,929), for a total of about 101,096 (99,280 to 102,929)
-Add sport: about 48,936 (47,672 to 50,217), for a total of about 150,033 (147,820 to 152,262)
-```
-
-**Segments.** `Condition(group, fewest = 0, most = none)` limits a key's visits to a group of
-sources, in total. The group is `:only(names)` or `:all_but(names)`. It may be empty, a name given
-twice counts once, and an unknown source has no visits. A negative number, or a most below the
-fewest, fails with `BadLimits`.
+`Condition(group, fewest = 0, most = none)` limits a key's visits to a group of sources, in total.
+The group is `:only(names)` or `:all_but(names)`. It may be empty, a name given twice counts once,
+and an unknown source has no visits. A negative number, or a most below the fewest, fails with
+`BadLimits`.
 
 A segment is the keys that meet all of a list of conditions, so `[]` is every key that had a visit.
 `segment_size` returns an `Estimate`. Outside the sample, it allows no more keys than any of these:
@@ -151,18 +218,22 @@ doesn't find limits that take more conditions together, so such a segment's size
 is possible, and one that nobody could be in can give a thin "about 0". A segment that asks what a
 spread's count or `exclusive_audience` does gets the same estimate.
 
-**Shares.** `share(base, other)` estimates what share of one segment is also in another. It returns
-none if no key of the base is sampled, which isn't 0%. A `Share` has a `value`, `low` and `high`
-from 0 to 1, and a `quality` and `is_thin()` as an estimate does. Its value is its `support`, the
-sampled keys in both, over its `base_support`. It's only exact if there's no room for a key of the
-base outside the sample. It prints with the value rounded to the nearest 0.1%, halves up, and the
-range rounded outward.
+### Shares
 
-**Plans.** `plan(candidates, n)` returns a `Step` for each distinct candidate, with its `source`,
-`gain` and `total`. The gain is the size of the segment that has n visits or more with this source,
-and fewer with just those before it. Each step takes the gain with the highest value, even a thin
-one or zero, and a tie goes to the name that sorts first. The total has the value, high end and
-support of `at_least(n)` within the sources so far.
+`share(base, other)` estimates what share of one segment is also in another. It returns none if no
+key of the base is sampled, which isn't 0%. A `Share` has a `value`, `low` and `high` from 0 to 1,
+and a `quality` and `is_thin()` as an estimate does. Its value is its `support`, the sampled keys in
+both, over its `base_support`. It's only exact if there's no room for a key of the base outside the
+sample. It prints with the value rounded to the nearest 0.1%, halves up, and the range rounded
+outward.
+
+### Plans
+
+`plan(candidates, n)` returns a `Step` for each distinct candidate, with its `source`, `gain` and
+`total`. The gain is the size of the segment that has n visits or more with this source, and fewer
+with just those before it. Each step takes the gain with the highest value, even a thin one or zero,
+and a tie goes to the name that sorts first. The total has the value, high end and support of
+`at_least(n)` within the sources so far.
 
 The winner of a close choice tends to be overestimated, since luck in the sample helped it win. So a
 total's range allows for that:
@@ -184,14 +255,10 @@ A sample can't settle how much of a win was luck, so this rule has limits:
   for 51, and the twentieth for 96.
 - Each number is estimated alone, so the gains needn't add up to the totals.
 
-## Limits
+### Limits
 
 - Keys are known by a 63-bit hash, and two with the same hash count as one. With a billion keys and
   the default capacity, that touches the sample about once in a million summaries.
-- Anyone who knows the seed can make up keys that skew the estimates, or test whether a sampled
-  reader came. A saved summary holds the seed, so keep both from the public.
-- Merge each summary once, and only from a site that you trust. A repeat counts its visits twice,
-  and a forgery can replace the whole sample. Neither is noticed or flagged.
 - Memory grows with the capacity, the number of sources and the sources that each sampled key came
   to, and not with the stream. On one core, a billion visits by 500 million keys took 24 seconds and
   at most 14 MB at the default capacity, and saved as 300 KB.
@@ -203,8 +270,9 @@ A sample can't settle how much of a win was luck, so this rule has limits:
 
 Here a key means its hash. The proofs cover the calls that return, and rely on the claims of Stet's
 own sorted map, checksum and byte format. proved.stet and proofs/ have the rules that span calls.
+The one for merging is `merge_as_if_read_together`.
 
-After any adds, merges, saves and loads, in any order:
+These rules hold after any adds, merges, saves and loads, in any order:
 
 - The retained keys are just those that were seen and are below the cutoff, and their counts are
   exact for every source. So are `visits`, `visits_to` and the names in `sources()`.
@@ -219,7 +287,7 @@ After any adds, merges, saves and loads, in any order:
 - What `to_bytes` wrote is never refused, and loads with the same settings, keys, counts and totals.
   Any other bytes that load give the summary of some stream, though a forger can choose which.
 
-Of every estimate, whether it's from `spread()`, `spread_within` or `exclusive_audience`:
+These hold of every estimate from `spread()`, `spread_within` or `exclusive_audience`:
 
 - One that's called `:exact` is the truth about the visits that were read, and all are exact until
   a key is discarded.
@@ -235,7 +303,7 @@ Of every estimate, whether it's from `spread()`, `spread_within` or `exclusive_a
 - `at_least(n).value` never rises with n, and nor does `removed_by_cap(cap).value` with the cap.
 - The histogram has one bin for each number of visits that a sampled key has, in order.
 
-Of segments and shares:
+These hold of segments and shares:
 
 - A condition is refused just for a negative number, or a most below its fewest. Any other has the
   group and limits given.
@@ -260,24 +328,24 @@ that's far too narrow, and so a thin estimate or share that's called supported.
 
 ## What's only tested
 
-- That supported estimates center on the truth. That's tried over 200 seeds, for an even and a
+- Supported estimates center on the truth. That's tried over 200 seeds, for an even and a
   long-tailed audience, and for one source beside a busier one.
-- That a range holds the truth about 19 times in 20, even if it's thin. That's also tried with
-  crawlers, from just past the capacity to ten times it.
-- Where a range's margin is measured from, and which way one of no width is widened.
-- That the ranges of segments and shares hold the truth too, including shares near 0% and 100%, and
-  how a share is rounded for printing.
-- That a segment gets the same estimate as a spread or an exclusive audience, in several wordings.
-- The rest of a plan. It's compared with a slow one that asks for each gain and total by its
-  definition, and test/large_plan.stet times a large one. The ranges of its totals after the first
-  are tried against the truth, for 5 and 30 sources of like size.
-- Which failure a refused merge gives, and its message.
-- The hash, which is SipHash-2-4.
-- That damaged bytes are refused, that equal summaries give the same bytes, and that bytes from the
-  first version still load.
-- That `==` holds between summaries of the same visits, that `sources()` is sorted, and that a
-  printed estimate shows its flag.
-- That no call panics. Index and overflow checks that aren't proved stay in at run time.
+- A range holds the truth about 19 times in 20, even if it's thin. That's also tried with crawlers,
+  from just past the capacity to ten times it.
+- A range's margin is measured, and one of no width is widened, as "Ranges" says.
+- The ranges of segments and shares hold the truth too, including shares near 0% and 100%. A share
+  is rounded for printing as "Shares" says.
+- A segment gets the same estimate as a spread or an exclusive audience, in several wordings.
+- A plan follows the rest of its rules. It's compared with a slow one that asks for each gain and
+  total by its definition, and test/large_plan.stet times a large one. The ranges of its totals
+  after the first are tried against the truth, for 5 and 30 sources of like size.
+- A refused merge or condition gives the right failure and message.
+- The hash is SipHash-2-4.
+- Damaged bytes are refused, equal summaries give the same bytes, and bytes from the first version
+  still load.
+- `==` holds between summaries of the same visits, `sources()` is sorted, and a printed estimate
+  shows its flag.
+- No call panics. Index and overflow checks that aren't proved stay in at run time.
 
 tests/model.tests also compares the estimates with counting everything, for up to 4,000 readers of
 12 sources, in summaries that were saved, loaded and merged. tests/possible.tests compares small

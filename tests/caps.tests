@@ -1,6 +1,6 @@
 // The visits that a cap would have removed.
 import reach { Summary }
-import ./examples { find_key, ordinary_readers, seed }
+import ./examples { find_key, news_and_sport, ordinary_readers, seed }
 import ./streams { Event, Site, SmallCapacity, expect_honest, summary_of, true_visits }
 
 test "a cap removes each key's visits beyond it" (capacity: SmallCapacity, events: List<Event>) {
@@ -12,6 +12,10 @@ test "a cap removes each key's visits beyond it" (capacity: SmallCapacity, event
     expect counts.removed_by_cap(cap + 1).value <= removed.value
     expect removed.high <= truth.sum()
   }
+}
+
+test "a cap's estimate has a range" {
+  expect "{news_and_sport().spread().removed_by_cap(1)}" == "about 91,023 (87,738 to 92,180)"
 }
 
 test "a cap that nobody reaches is estimated to remove nothing" {
