@@ -30,6 +30,8 @@ pub proof fn narrowing_never_raises_size(
 
   // The value rises only with the sampled keys, and with the two bounds on those outside.
   fewer_are_sampled(summary, narrow, wide)
+
+  // Fewer sampled keys never scale up to more.
   scaling_keeps_order(
     summary.sampled_count(narrow),
     summary.sampled_count(wide),

@@ -86,14 +86,7 @@ pub proof fn spread_within_is_true(
   }
 
   prove identical(entries.map(entry => total_within(entry.value, sources)), sampled)
-  if summary.spread_within(sources) returns spread {
-    prove spread.cutoff == summary.sample.cutoff
-    prove is_permutation(
-      spread.sampled,
-      entries.map(entry => total_within(entry.value, sources)).filter(n => n > 0),
-    )
-    rest_is_unsampled(spread, chosen, keys)
-  }
+  if summary.spread_within(sources) returns spread { rest_is_unsampled(spread, chosen, keys) }
 }
 
 pub proof fn reach_is_honest(spread: Spread, stream: [Event], keys: [u64]) {
