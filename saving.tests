@@ -42,13 +42,13 @@ test "bytes that were cut short or had a bit flipped are refused" {
   }
 }
 
-fn refusal(encoded: [u8]) -> Text {
+fn load_refusal(encoded: [u8]) -> Text {
   _ = Summary.from_bytes(encoded) catch e { return "{e}" }
   panic("the bytes were loaded")
 }
 
 test "no bytes at all are refused, with a message" {
-  expect refusal([]) == "the bytes aren't a summary, or were damaged"
+  expect load_refusal([]) == "the bytes aren't a summary, or were damaged"
 }
 
 // The checksum of nothing is zero, so this one would otherwise pass.

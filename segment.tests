@@ -26,12 +26,12 @@ test "limits that are negative or the wrong way round are refused" {
   expect Condition(:only(["news"]), fewest: 0, most: 0) succeeds
 }
 
-fn refusal(fewest: Int, most: Int) -> Text {
+fn limits_refusal(fewest: Int, most: Int) -> Text {
   _ = Condition(:only(["news"]), fewest, most) catch e { return "{e}" }
   panic("the condition was accepted")
 }
 
 test "a refused condition says why, and a negative number comes first" {
-  expect refusal(fewest: 3, most: -1) == "a condition can't have a negative number of visits"
-  expect refusal(fewest: 3, most: 2) == "a condition's most visits can't be below its fewest"
+  expect limits_refusal(fewest: 3, most: -1) == "a condition can't have a negative number of visits"
+  expect limits_refusal(fewest: 3, most: 2) == "a condition's most visits can't be below its fewest"
 }

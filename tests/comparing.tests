@@ -1,10 +1,10 @@
 // Worked examples of comparing sources.
 import reach { Condition, Summary }
-import ./examples { avoided, find_key, news_and_sport, visited }
+import ./examples { avoided, find_key, news_and_sport, seed, visited }
 
 // There's room for everyone, so every answer is exact.
 fn six_readers() -> Summary {
-  var summary = Summary(2027)
+  var summary = Summary(seed)
   for (reader, source, visits) in [
     ("Ann", "news", 3),
     ("Ann", "sport", 1),
@@ -50,7 +50,7 @@ test "a segment may have no conditions, an unknown source or a contradiction" {
     Condition(:only(["news"]), fewest: 3),
     Condition(:only(["news"]), most: 2),
   ]) == "0"
-  expect Summary(2027).size_text([]) == "0"
+  expect Summary(seed).size_text([]) == "0"
 }
 
 test "a segment's size has a range and a flag" {
@@ -127,7 +127,7 @@ test "a plan takes the highest gain each time, and the first name in a tie" {
 }
 
 test "names are compared and sorted byte for byte, and may be empty" {
-  var summary = Summary(2027)
+  var summary = Summary(seed)
   for (reader, source) in [("ann", "news"), ("Ann", "News"), ("", ""), ("bob", "é")] {
     summary.add(reader, source)
   }
@@ -209,7 +209,7 @@ test "two conditions that leave room for nobody in the base make a share exact" 
 
 // Each reader comes to one of 50 "a" sources and one of 50 "b" sources, which all have 2,000.
 fn like_sources() -> Summary {
-  var summary = Summary(2027)
+  var summary = Summary(seed)
   for n in 0..100_000 {
     summary.add("reader-{n}", "a-{n % 50}")
     summary.add("reader-{n}", "b-{n / 2000}")

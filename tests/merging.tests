@@ -77,7 +77,7 @@ fn local_site(readers: Int, capacity: Int = 1024) -> Summary {
 fn Summary.reach_text(self) -> Text { "{@spread().reach()}" }
 
 // Merges a summary that has to be refused, and returns the message.
-fn refusal(edit summary: Summary, other: Summary) -> Text {
+fn merge_refusal(edit summary: Summary, other: Summary) -> Text {
   before = summary.to_bytes()
   summary.merge(other) catch e {
     expect summary.to_bytes() == before
@@ -154,19 +154,20 @@ test "a smaller summary is still refused for its seed, or for too many visits" {
   if each(false, true) { small.add("Di", "local") }
 
   var other_seed = Summary(1, 10)
-  expect refusal(edit other_seed, small) == "summaries with different seeds can't be merged"
+  expect merge_refusal(edit other_seed, small) == "summaries with different seeds can't be merged"
   expect other_seed.merge(small) fails Mismatch.different_seed
 
   var busy = Summary(seed, 10)
   busy.add("Bob", "news", 9_223_372_036_854_775_805)
-  expect refusal(edit busy, small) == "a summary can't hold more than 9223372036854775807 visits"
+  expect merge_refusal(edit busy, small)
+    == "a summary can't hold more than 9223372036854775807 visits"
   expect busy.merge(small) fails TooManyVisits {}
 }
 
 test "a site that has discarded keys is refused until the receiver doesn't need them" {
   site = Summary.from_bytes(local_site(5000).to_bytes())
   var summary = Summary(seed)
-  expect refusal(edit summary, site)
+  expect merge_refusal(edit summary, site)
     == "the smaller summary has discarded keys that the larger one would have to keep"
   expect summary.merge(site) fails Mismatch.smaller_capacity
 

@@ -84,7 +84,7 @@ test "a range keeps its margin when the sample scales up to more than the visits
 }
 
 test "a range with no margin is widened by one, upward if the visits allow" {
-  var summary = Summary(2027, capacity: 1000)
+  var summary = Summary(seed, capacity: 1000)
   for n in 0..=1000 { summary.add("reader-{n}", "news") }
   summary.add("reader-919", "blog", visits: 2)
   expect summary.counts_of("reader-919") is none
